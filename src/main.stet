@@ -4,10 +4,12 @@ import io
 import system
 import ./assembler
 import ./code
+import ./processor { Limits }
 
 // Runs a program on an invented processor, and explains what held it up.
 type Command =
   | assemble(source: cli.File, AssembleOptions)  // turn assembly language into a byte program
+  | run(program: cli.File, Limits)               // run a byte program
 
 data AssembleOptions {
   out: cli.File,  // where to write the byte program
@@ -28,9 +30,19 @@ fn assemble(source: cli.File, out: cli.File) {
   io.save_or_print(out.path(), add => add(code.encode(program)))
 }
 
+fn run(file: cli.File, limits: Limits) {
+  bytes = io.read(file.path())
+  printed = processor.execute(code.decode(bytes), limits, _ => {}) catch e {
+    fail BadProgram { message: "{file.text()}: {e}" }
+  }
+
+  for number in printed { Console.print("{number}") }
+}
+
 fn perform(command: Command) {
   match command {
     :assemble(source, options) => assemble(source, options.out)
+    :run(file, limits) => run(file, limits)
   }
 }
 

@@ -44,3 +44,25 @@ test "assemble won't overwrite its source" with scenarios {
     expect read_file("sample.s") == sample
   })
 }
+
+test "run shows what the program printed" with scenarios {
+  with_sample(() => {
+    expect run_command("run sample.bin") == CommandResult { stdout: "42\n" }
+  })
+}
+
+fn refusal(message: Str) -> CommandResult {
+  CommandResult { exit_code: 1, stderr: "holdup: {message}\n" }
+}
+
+test "a damaged or runaway program gets a message, and no report" with scenarios {
+  with_sample(() => {
+    expect run_command("run sample.s")
+      == refusal("sample.s: this isn't an assembled program, which would start with HELD")
+    expect run_command("run sample.bin --memory-words 0")
+      == refusal("sample.bin: the instruction at address 0 uses word 0, which is outside memory")
+    expect run_command("run sample.bin --max-instructions 4") == refusal(
+      "sample.bin: the program hadn't halted after 4 instructions (see --max-instructions)"
+    )
+  })
+}
