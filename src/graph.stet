@@ -4,7 +4,7 @@
 // link holds how far back that event is, and a kind in place of a length. So an event takes eight
 // bytes, and shortening every link of some kind only means passing other Costs.
 pub const max_links = 4
-const kind_count = 16
+pub const kind_count = 16
 
 // A link comes from fewer than this many events back.
 pub const reach = 4096

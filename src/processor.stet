@@ -4,8 +4,10 @@
 import cli
 import ./code { Instruction, register_count }
 
+pub type MemoryWords = Int where 0 <= it <= 1 << 28
+
 pub data Limits {
-  memory_words: u32 = 1 << 20,          // how many 64-bit words of memory there are
+  memory_words: MemoryWords = 1 << 20,  // how many 64-bit words of memory there are
   max_instructions: Size = 30_000_000,  // give up on a program that runs longer than this
 }
 
