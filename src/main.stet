@@ -4,12 +4,14 @@ import io
 import system
 import ./assembler
 import ./code
+import ./machine { Latencies, Shape }
+import ./pipeline
 import ./processor { Limits }
 
 // Runs a program on an invented processor, and explains what held it up.
 type Command =
-  | assemble(source: cli.File, AssembleOptions)  // turn assembly language into a byte program
-  | run(program: cli.File, Limits)               // run a byte program
+  | assemble(source: cli.File, AssembleOptions)       // turn assembly language into a byte program
+  | run(program: cli.File, Latencies, Shape, Limits)  // run a byte program
 
 data AssembleOptions {
   out: cli.File,  // where to write the byte program
@@ -30,19 +32,20 @@ fn assemble(source: cli.File, out: cli.File) {
   io.save_or_print(out.path(), add => add(code.encode(program)))
 }
 
-fn run(file: cli.File, limits: Limits) {
+fn run(file: cli.File, latencies: Latencies, shape: Shape, limits: Limits) {
   bytes = io.read(file.path())
-  printed = processor.execute(code.decode(bytes), limits, _ => {}) catch e {
+  emulated = pipeline.emulate(code.decode(bytes), limits, shape, latencies) catch e {
     fail BadProgram { message: "{file.text()}: {e}" }
   }
 
-  for number in printed { Console.print("{number}") }
+  for number in emulated.printed { Console.print("{number}") }
+  Console.print("{emulated.cycles} cycles")
 }
 
 fn perform(command: Command) {
   match command {
     :assemble(source, options) => assemble(source, options.out)
-    :run(file, limits) => run(file, limits)
+    :run(file, latencies, shape, limits) => run(file, latencies, shape, limits)
   }
 }
 

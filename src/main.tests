@@ -45,9 +45,9 @@ test "assemble won't overwrite its source" with scenarios {
   })
 }
 
-test "run shows what the program printed" with scenarios {
+test "run shows what the program printed, and how long it took" with scenarios {
   with_sample(() => {
-    expect run_command("run sample.bin") == CommandResult { stdout: "42\n" }
+    expect run_command("run sample.bin") == CommandResult { stdout: "42\n117 cycles\n" }
   })
 }
 

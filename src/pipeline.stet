@@ -1,0 +1,110 @@
+// The emulator. It times each instruction, and records in a graph all that it had to wait for.
+//
+// Instructions are fetched in order, and execute as soon as they can. Nothing waits for a later
+// instruction, so each one is timed as it comes, and idle cycles cost nothing to emulate.
+import ./code { Instruction }
+import ./graph { Event, Link, no_link }
+import ./hazards { Dependency, Hazards, Needs }
+import ./machine { Cause, Count, Latencies, Shape, max_window }
+import ./processor { Limits }
+
+// Each instruction adds one event to the graph for each of these, in this order.
+pub type Stage = fetch | execution | completion
+const stage_count = 3
+
+pub fn Stage.event_of(self, number: Int) -> Int { number * stage_count + Int(self) }
+pub fn Stage.of(event: Size) -> Stage { Stage.all[event % stage_count] }
+pub fn instruction_of(event: Size) -> Size { event / stage_count }
+
+pub data Run {
+  printed: List<Int>,
+  addresses: List<u32>,  // Where each instruction that ran is in the program.
+  graph: List<Event>,
+  cycles: Int,  // This comes from the emulator's own timing, and not from the graph.
+}
+
+pub fn emulate(program: [Instruction], limits: Limits, shape: Shape, latencies: Latencies) -> Run {
+  tested claim if succeeds {
+    result.cycles == graph.length_of(result.graph, latencies.costs())
+  }
+
+  var hazards = Hazards(shape, program.size, limits.memory_words)
+  var pipeline = Pipeline { width: shape.width, window: shape.window, latencies }
+  var addresses = List<u32>()
+  printed = processor.execute(program, limits, step => {
+    pipeline.advance(hazards.admit(addresses.size, step))
+    addresses.push(step.address)
+  })
+
+  Run { printed, addresses, cycles: pipeline.cycles, graph: take pipeline.graph }
+}
+
+type Pipeline {
+  width: Count,
+  window: Count,
+  latencies: Latencies,
+  number: Size = 0,  // The number of the next instruction.
+  follows_mispredict: Bool = false,
+
+  // The cycles in which the latest instructions were fetched and completed, by their numbers.
+  fetched: [Int; max_window] = [0; max_window],
+  completed: [Int; max_window] = [0; max_window],
+  cycles: Int = 0,
+  graph: List<Event> = [],
+}
+
+// A link, and the first cycle in which it lets its event happen.
+type Bound { link: Link, cycle: Int }
+
+const unbound = Bound { link: no_link, cycle: 0 }
+
+// Where links tie, the first is blamed. So each event lists its ordinary links before its stalls.
+fn Pipeline.advance(edit self, needs: Needs) {
+  width = @after_fetch(@width, :fetch_width)
+  order = @after_fetch(1, :fetch_order)
+  window = @after_completion(@window, :fetch, :window)
+  restart = if @follows_mispredict { @after_completion(1, :fetch, :mispredict) } else { unbound }
+  fetch = max(max(width.cycle, order.cycle), max(window.cycle, restart.cycle))
+
+  a = @after_dependency(needs.dependencies[0])
+  b = @after_dependency(needs.dependencies[1])
+  c = @after_dependency(needs.dependencies[2])
+  start = max(max(fetch + @latencies.cycles(:decode), a.cycle), max(b.cycle, c.cycle))
+  completion = start + @latencies.cycles(needs.work)
+
+  @graph.extend([
+    Event { links: [width.link, order.link, window.link, restart.link] },
+    Event { links: [Link(1, Cause.decode.kind()), a.link, b.link, c.link] },
+    Event { links: [Link(1, needs.work.kind()), no_link, no_link, no_link] },
+  ])
+  @fetched[@number % max_window] = fetch
+  @completed[@number % max_window] = completion
+  @cycles = max(@cycles, completion)
+  @follows_mispredict = needs.is_mispredicted
+  @number += 1
+}
+
+// Makes the next fetch wait for the fetch `age` instructions ago, if there was one.
+inline fn Pipeline.after_fetch(self, age: Count, cause: Cause) -> Bound {
+  if age > @number { return unbound }
+  Bound {
+    link: Link(age * stage_count, cause.kind()),
+    cycle: @fetched[(@number - age) % max_window] + @latencies.cycles(cause),
+  }
+}
+
+// Makes a stage of the next instruction wait for the completion `age` instructions ago.
+inline fn Pipeline.after_completion(self, age: Count, stage: Stage, cause: Cause) -> Bound {
+  if age > @number { return unbound }
+  Bound {
+    link: Link(stage.event_of(age) - Stage.completion.event_of(0), cause.kind()),
+    cycle: @completed[(@number - age) % max_window] + @latencies.cycles(cause),
+  }
+}
+
+// An instruction that has left the window completed before this one was fetched, whatever the
+// latencies are. So it needs no link, and that keeps every link short.
+inline fn Pipeline.after_dependency(self, dependency: Dependency) -> Bound {
+  age = @number - dependency.number
+  if age >= @window { unbound } else { @after_completion(age, :execution, dependency.cause) }
+}

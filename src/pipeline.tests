@@ -1,0 +1,41 @@
+import ./assembler { assemble }
+import ./clocked
+import ./sample_runs { Sample, small_memory, steps_of }
+
+test "a run, worked by hand" {
+  program = assemble("load r1, r0, 0\nmul r2, r1, 7\nmul r3, r0, 7\nbeq r0, r0, end\nend: halt")
+  run = emulate(program, small_memory, Shape { width: 2 }, Latencies {})
+  expect graph.earliest_times(run.graph, Latencies {}.costs()).chunks(3).list() == [
+    [0, 1, 105],    // The load misses.
+    [0, 105, 115],  // This waits for the load,
+    [1, 115, 125],  // and this for the multiplier.
+    [1, 2, 3],      // The branch overtakes them, and turns out to be mispredicted.
+    [15, 16, 17],
+  ]
+  expect run.cycles == 125 and run.addresses == [0, 1, 2, 3, 4]
+}
+
+fn check_against_clock(program: [Instruction], shape: Shape, latencies: Latencies) {
+  run = emulate(program, small_memory, shape, latencies)
+  expected = clocked.event_times(steps_of(program), shape, latencies)
+  expect graph.earliest_times(run.graph, latencies.costs()) == expected
+  expect run.cycles == expected.max()
+}
+
+test "every event happens in the same cycle as on a clocked machine" (sample: Sample) {
+  check_against_clock(sample.program(), sample.shape(), sample.latencies())
+}
+
+test "the widest windows fill up, and their oldest instructions still count" {
+  // The last add is just inside or just outside the window of the load that it needs.
+  gap = each(max_window - 2, max_window - 1, max_window)
+  shape = Shape { width: each(7, max_window), window: each(max_window - 1, max_window) }
+  source = "load r1, r0, 0\n" + "set r2, 1\n".repeat(gap) + "add r1, r1, 1\nhalt"
+  check_against_clock(assemble(source), shape, Latencies { memory: 200 })
+}
+
+test "the slowest latencies don't overflow" {
+  slowest = Latencies { memory: 65535, cache: 65535, multiply: 65535, branch: 65535 }
+  run = emulate(assemble("load r1, r0, 0\nmul r1, r1, r1\nhalt"), small_memory, Shape {}, slowest)
+  expect run.cycles == 1 + 3 * 65535
+}

@@ -1,0 +1,68 @@
+// Generated programs and machines, for tests. They're small, so that instructions often collide.
+import ./assembler { assemble }
+import ./code { Instruction }
+import ./machine { Latencies, Shape }
+import ./pipeline { Run }
+import ./processor { Limits, Step }
+
+pub const small_memory = Limits { memory_words: 64 }
+
+pub type Few = Int where 1 <= it <= 3
+pub type Word = Int where 0 <= it < 32
+pub type Window = Int where 1 <= it <= 24
+pub type Cycles = Int where 0 <= it <= 20
+
+pub type Line =
+  | add(Few, Few, Few)
+  | multiply(Few, Few, Few)
+  | load(Few, Word)
+  | load_via(Few, Few)
+  | store(Few, Word)
+  | store_via(Few, Few)
+  | skip_if_less(Few, Few)
+
+pub data Sample {
+  lines: List<Line>,
+  passes: Few,
+  sizes: [Few; 4],
+  window: Window,
+  speeds: [Cycles; 4],
+}
+
+// A loop around the sample's lines.
+pub fn Sample.program(self) -> List<Instruction> {
+  var source = "set r1, 1\nset r2, 11\nset r9, {@passes}\nagain:\n"
+  for at, line in @lines {
+    source += match line {
+      :add(d, a, b) => "add r{d}, r{a}, r{b}\n"
+      :multiply(d, a, b) => "mul r{d}, r{a}, r{b}\n"
+      :load(d, word) => "load r{d}, r0, {word}\n"
+      :load_via(d, a) => "and r4, r{a}, 31\nload r{d}, r4, 0\n"
+      :store(b, word) => "store r{b}, r0, {word}\n"
+      :store_via(b, a) => "and r4, r{a}, 31\nstore r{b}, r4, 0\n"
+      :skip_if_less(a, b) => "blt r{a}, r{b}, skip{at}\nadd r{a}, r{a}, -7\nskip{at}:\n"
+    }
+  }
+
+  assemble(source + "sub r9, r9, 1\nbne r9, r0, again\nhalt")
+}
+
+pub fn Sample.shape(self) -> Shape {
+  [width, multipliers, memory_slots, cache_lines] = @sizes
+  Shape { width, window: @window, multipliers, memory_slots, cache_lines }
+}
+
+pub fn Sample.latencies(self) -> Latencies {
+  [memory, cache, multiply, branch] = @speeds
+  Latencies { memory: u16(memory), cache: u16(cache), multiply: u16(multiply), branch: u16(branch) }
+}
+
+pub fn Sample.run(self) -> Run {
+  pipeline.emulate(@program(), small_memory, @shape(), @latencies())
+}
+
+pub fn steps_of(program: [Instruction]) -> List<Step> {
+  var steps = List<Step>()
+  _ = processor.execute(program, small_memory, step => steps.push(step))
+  steps
+}
