@@ -62,6 +62,13 @@ pub fn Schedule.critical_chain(self) -> Chain {
   Chain { last, links }
 }
 
+// Returns how many cycles the run takes.
+pub fn Schedule.length(self) -> Int {
+  claim result == length_of(@events, @costs)
+
+  if @events.is_empty() { 0 } else { @times[@last_event()] }
+}
+
 // Returns the event that ends the run, or the last of those that tie.
 fn Schedule.last_event(self) -> Size {
   require not @events.is_empty()
