@@ -1,0 +1,104 @@
+// Predicts what a faster machine would save, by shortening links and measuring the graph again.
+import parallel
+import ./graph { Costs, Event, end_of, length_of, time_of }
+import ./machine { Latencies, Latency }
+
+// The parts of the machine that can be made faster.
+pub type Part = memory | multiply | cache | branch
+
+// An improvement gives one part a new latency.
+pub data Improvement { part: Part, latency: Latency }
+
+pub fn Part.latency(self, latencies: Latencies) -> Latency {
+  match self {
+    :memory => latencies.memory
+    :multiply => latencies.multiply
+    :cache => latencies.cache
+    :branch => latencies.branch
+  }
+}
+
+pub fn improved(base: Latencies, improvements: [Improvement]) -> Latencies {
+  Latencies {
+    memory: new_latency(:memory, base, improvements),
+    multiply: new_latency(:multiply, base, improvements),
+    cache: new_latency(:cache, base, improvements),
+    branch: new_latency(:branch, base, improvements),
+  }
+}
+
+fn new_latency(part: Part, base: Latencies, improvements: [Improvement]) -> Latency {
+  improvements.first_where(improvement => improvement.part == part)?.latency else part.latency(base)
+}
+
+// Returns each improvement alone, then each pair, and then all of them if that's more than a pair.
+pub fn combinations(improvements: [Improvement]) -> List<List<Improvement>> {
+  var found: List<List<Improvement>> = improvements.map(improvement => [improvement])
+  for at, first in improvements {
+    for second in improvements[at + 1..] { found.push([first, second]) }
+  }
+
+  if improvements.size > 2 { found.push(copy improvements) }
+  found
+}
+
+// How many cycles some improvements save when they're all made.
+pub data Gain { improvements: List<Improvement>, saved: Int }
+
+pub fn predict(events: [Event], base: Latencies, choices: [List<Improvement>]) -> List<Gain> {
+  claim result.size == choices.size
+  claim every at, gain in result { gain.improvements == choices[at] }
+
+  // Each gain comes from the graph with all of its improvements made.
+  claim every gain in result {
+    gain.saved
+      == length_of(events, base.costs())
+        - length_of(events, improved(base, gain.improvements).costs())
+  }
+
+  // Making parts faster never makes the run slower.
+  claim every gain in result {
+    if gain.improvements.all(one => one.latency <= one.part.latency(base)) { gain.saved >= 0 }
+  }
+
+  before = graph.run_length(events, base.costs())
+  parallel.map(choices, improvements => {
+    after = improved(base, improvements).costs()
+    proof shorter_links_never_lose(events, after, base.costs(), events.size)
+    Gain { improvements, saved: before - graph.run_length(events, after) }
+  })
+}
+
+proof fn shorter_links_never_lose(events: [Event], short: Costs, long: Costs, count: Int) {
+  claim if every kind in 0..graph.kind_count { short[kind] <= long[kind] } {
+    end_of(events, short, count) <= end_of(events, long, count)
+      and every at in 0..count { time_of(events, short, at) <= time_of(events, long, at) }
+  }
+
+  if count > 0 { shorter_links_never_lose(events, short, long, count - 1) }
+}
+
+pub type Interaction =
+  | no_help
+  | only_together
+  | first_uncovers_second  // The second only helps once the first has been made.
+  | second_uncovers_first
+  | better_together
+  | independent
+  | overlapping
+
+// Compares what two improvements save alone with what they save together. The start and end of a
+// run give nearly any improvement a few cycles, so a twentieth of the pair's gain counts as
+// nothing.
+pub fn interaction(first: Int, second: Int, both: Int) -> Interaction {
+  if both == 0 { return :no_help }
+  negligible = both / 20
+  surplus = both - first - second
+
+  if max(first, second) <= negligible { return :only_together }
+  if surplus < -negligible { return :overlapping }
+  if surplus <= negligible { return :independent }
+  if second <= negligible { return :first_uncovers_second }
+  if first <= negligible { return :second_uncovers_first }
+  :better_together
+}

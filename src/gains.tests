@@ -1,0 +1,74 @@
+import ./assembler { assemble }
+import ./clocked
+import ./machine { Shape }
+import ./pipeline { emulate }
+import ./sample_runs { Cycles, Sample, small_memory, steps_of }
+
+const base = Latencies { memory: 96, cache: 4, multiply: 100 }
+const faster_memory = Improvement { part: :memory, latency: 46 }
+const faster_multiply = Improvement { part: :multiply, latency: 70 }
+
+// Returns what's saved by faster memory, by faster multiplication and by both.
+fn savings(source: Str) -> List<Int> {
+  run = emulate(assemble(source), small_memory, Shape {}, base)
+  predict(run.graph, base, combinations([faster_memory, faster_multiply])).map(gain => gain.saved)
+}
+
+test "stalls side by side only shrink together" {
+  expect savings("load r1, r0, 0\nmul r2, r0, 3\nhalt") == [0, 0, 30]
+}
+
+test "stalls in a row add up" {
+  expect savings("load r1, r0, 0\nmul r2, r1, 3\nhalt") == [50, 30, 80]
+}
+
+test "stalls in a row overlap, if something else is nearly as slow" {
+  source = "load r1, r0, 0\nmul r2, r1, 3\n" + "add r3, r3, 1\n".repeat(180) + "halt"
+  run = emulate(assemble(source), small_memory, Shape { window: 256 }, base)
+  gains = predict(run.graph, base, combinations([faster_memory, faster_multiply]))
+  expect gains.map(gain => gain.saved) == [20, 20, 20]
+}
+
+test "a predicted gain is what a faster clocked machine saves" (sample: Sample, cuts: [Cycles; 4]) {
+  slow = sample.latencies()
+  improvements = Part.all.map(part => {
+    Improvement { part, latency: u16(max(Int(part.latency(slow)) - cuts[Int(part)], 0)) }
+  })
+
+  steps = steps_of(sample.program())
+  before = clocked.cycle_count(steps, sample.shape(), slow)
+  for gain in predict(sample.run().graph, slow, combinations(improvements)) {
+    var fast = copy slow
+    for improvement in gain.improvements {
+      match improvement.part {
+        :memory => fast.memory = improvement.latency
+        :multiply => fast.multiply = improvement.latency
+        :cache => fast.cache = improvement.latency
+        :branch => fast.branch = improvement.latency
+      }
+    }
+
+    expect gain.saved == before - clocked.cycle_count(steps, sample.shape(), fast)
+  }
+}
+
+test "the combinations are each one, each pair, and all" {
+  (a, b, c) = (faster_memory, faster_multiply, Improvement { part: :cache, latency: 1 })
+  expect combinations([a]) == [[a]]
+  expect combinations([a, b]) == [[a], [b], [a, b]]
+  expect combinations([a, b, c]) == [[a], [b], [c], [a, b], [a, c], [b, c], [a, b, c]]
+}
+
+test "each kind of interaction, at its edges" {
+  expect interaction(0, 0, 0) == :no_help
+  expect interaction(0, 0, 1) == :only_together
+  expect interaction(5, 5, 100) == :only_together
+  expect interaction(6, 5, 100) == :first_uncovers_second
+  expect interaction(5, 6, 100) == :second_uncovers_first
+  expect interaction(6, 6, 100) == :better_together
+  expect interaction(47, 47, 100) == :better_together
+  expect interaction(47, 48, 100) == :independent
+  expect interaction(100, 0, 100) == :independent
+  expect interaction(52, 53, 100) == :independent
+  expect interaction(53, 53, 100) == :overlapping
+}
