@@ -66,3 +66,29 @@ test "a damaged or runaway program gets a message, and no report" with scenarios
     )
   })
 }
+
+fn printout(lines: Str) -> CommandResult { CommandResult { stdout: "{lines}\n" } }
+
+test "trace lists each instruction's timing, slack and waits" with scenarios {
+  with_sample(() => {
+    expect run_command("trace sample.bin") == printout("""
+      #  address  instruction     fetch  start   done  slack  held up by
+      0        0  load r1, r0, 0      0      1    105      0  its own cache miss
+      1        1  add r1, r1, 6       0    105    106      0  operand (#0) for 104
+      2        2  mul r2, r1, 7       0    106    116      0  operand (#1) for 105
+      3        3  print r2            0    116    117      0  operand (#2) for 115
+      4        4  halt                1      2      3    114  fetch width (#0) for 1
+      """)
+  })
+}
+
+test "trace lists part of a run, on the machine that's asked for" with scenarios {
+  with_sample(() => {
+    expect run_command("trace sample.bin --from 2 --count 1 --window 2 --memory 10") == printout("""
+      #  address  instruction     fetch  start   done  slack  held up by
+      2        2  mul r2, r1, 7      15     16     26      0  full window (#0) for 15
+      The run goes on to #4. For more, use --from 3.
+      """)
+    expect run_command("trace sample.bin --from 5").stdout.ends_with("last instruction is #4.\n")
+  })
+}

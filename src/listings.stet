@@ -1,0 +1,101 @@
+// Lists a run one instruction or one link at a time. A listing can have millions of rows, so its
+// columns get their widths in advance, and each row is written as soon as it's made.
+import cli
+import io
+import ./code { Instruction }
+import ./pipeline { Run, Stage, instruction_of }
+import ./schedule { Schedule }
+import ./slack
+import ./waits { Wait }
+
+// Some instructions of a run, by their numbers.
+pub data Span {
+  from: Size = 0,    // the number of the first instruction to list, counting from 0
+  count: Size = 40,  // how many instructions to list
+}
+
+pub Span is cli.Cli
+
+// Lists when each instruction ran, its slack, and why it waited.
+pub fn trace(
+  program: [Instruction],
+  run: Run,
+  schedule: Schedule,
+  span: Span,
+  write: fn([u8]) fails io.Error,
+) {
+  slacks = slack.slacks(schedule)
+  listing = Listing(program, run)
+  write(listing.header(["fetch", "start", "done", "slack"], "held up by"))
+  for number in span.from..min(span.from + span.count, run.addresses.size) {
+    (fetch, execution) = (Stage.fetch.event_of(number), Stage.execution.event_of(number))
+    done = schedule.times[Stage.completion.event_of(number)]
+    cycles = [schedule.times[fetch], schedule.times[execution], done, slacks[execution]]
+    write(listing.row(number, cycles, reasons(schedule, number)))
+  }
+
+  write(span.footer(run))
+}
+
+fn reasons(schedule: Schedule, number: Size) -> Text {
+  found = [waits.before_fetch(schedule, number), waits.before_execution(schedule, number)]
+  var parts = found.filter_map(wait => wait.map(one => describe(one)))
+  if waits.work(schedule, number) is :cache_miss { parts.push("its own cache miss") }
+  parts.join(", ")
+}
+
+fn describe(wait: Wait) -> Text { "{wait.cause.label} (#{wait.blocker}) for {wait.cycles}" }
+
+// Says where the run goes on, if it does.
+fn Span.footer(self, run: Run) -> Text {
+  size = run.addresses.size
+  if @from >= size { return "The run's last instruction is #{size - 1}.\n" }
+  if @from + @count >= size { return "" }
+  "The run goes on to #{size - 1}. For more, use --from {@from + @count}.\n"
+}
+
+// Each row has an instruction, some numbers of cycles, and a remark.
+type Listing {
+  addresses: [u32],
+  assembly: List<Text>,
+  number_width: Size,
+  address_width: Size,
+  assembly_width: Size,
+  cycle_width: Size,
+}
+
+fn Listing.new(program: [Instruction], run: Run) -> Listing {
+  assembly = program.map(instruction => instruction.assembly())
+  Listing {
+    addresses: run.addresses,
+    number_width: "{run.addresses.size - 1}".size,
+    address_width: max("{program.size - 1}".size, "address".size),
+    assembly_width: max(assembly.map(text => text.size).max() else 0, "instruction".size),
+    cycle_width: max("{run.cycles}".size, "slack".size),
+    assembly,
+  }
+}
+
+fn Listing.header(self, titles: [Str], remark: Str) -> Text {
+  @line("#", "address", "instruction", titles.map(title => "{title}"), remark)
+}
+
+fn Listing.row(self, number: Size, cycles: [Int], remark: Str) -> Text {
+  address = @addresses[number]
+  @line("{number}", "{address}", @assembly[address], cycles.map(cycle => "{cycle}"), remark)
+}
+
+fn Listing.line(
+  self,
+  number: Str,
+  address: Str,
+  assembly: Str,
+  cycles: [Text],
+  remark: Str,
+) -> Text {
+  var line = "{number.pad_start(@number_width)}  {address.pad_start(@address_width)}"
+  line.add("  {assembly.pad_end(@assembly_width)}")
+  for cell in cycles { line.add("  {cell.pad_start(@cycle_width)}") }
+  if not remark.is_empty() { line.add("  {remark}") }
+  line + "\n"
+}
