@@ -71,6 +71,14 @@ pub spec fn end_of(graph: [Event], costs: Costs, count: Int) -> Int {
 // How many cycles the run takes.
 pub spec fn length_of(graph: [Event], costs: Costs) -> Int { end_of(graph, costs, graph.size) }
 
+pub proof fn later_events_change_nothing(graph: [Event], grown: [Event], costs: Costs, count: Int) {
+  require graph.is_prefix_of(grown), count <= graph.size
+  claim every at in 0..count { time_of(grown, costs, at) == time_of(graph, costs, at) }
+  claim end_of(grown, costs, count) == end_of(graph, costs, count)
+
+  if count > 0 { later_events_change_nothing(graph, grown, costs, count - 1) }
+}
+
 // Works out when the event `at` happens, from the times of earlier ones.
 inline fn Event.time(self, at: Size, costs: Costs, earlier: fn(Size) -> Int) -> Int {
   [a, b, c, d] = @links

@@ -67,6 +67,8 @@ pub fn Latencies.cycles(self, cause: Cause) -> u32 {
 }
 
 pub fn Latencies.costs(self) -> Costs {
+  claim every cause: Cause { result[cause.kind()] == @cycles(cause) }
+
   var costs: Costs = [0; graph.kind_count]
   for cause in Cause.all { costs[cause.kind()] = @cycles(cause) }
   costs

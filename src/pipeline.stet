@@ -3,7 +3,7 @@
 // Instructions are fetched in order, and execute as soon as they can. Nothing waits for a later
 // instruction, so each one is timed as it comes, and idle cycles cost nothing to emulate.
 import ./code { Instruction }
-import ./graph { Event, Link, no_link }
+import ./graph { Event, Link, arrival, length_of, no_link, time_of }
 import ./hazards { Dependency, Hazards, Needs }
 import ./machine { Cause, Count, Latencies, Shape, max_window }
 import ./processor { Limits }
@@ -24,9 +24,8 @@ pub data Run {
 }
 
 pub fn emulate(program: [Instruction], limits: Limits, shape: Shape, latencies: Latencies) -> Run {
-  tested claim if succeeds {
-    result.cycles == graph.length_of(result.graph, latencies.costs())
-  }
+  // The emulator counts exactly as many cycles as the graph's longest chain has.
+  claim if succeeds { result.cycles == length_of(result.graph, latencies.costs()) }
 
   var hazards = Hazards(shape, program.size, limits.memory_words)
   var pipeline = Pipeline { width: shape.width, window: shape.window, latencies }
@@ -52,14 +51,29 @@ type Pipeline {
   cycles: Int = 0,
   graph: List<Event> = [],
 }
+  claim @graph.size == @number * stage_count
+  claim @cycles == length_of(@graph, @latencies.costs())
+  claim every recent in max(@number - max_window, 0)..@number {
+    @fetched[recent % max_window] == time_of(@graph, @latencies.costs(), recent * stage_count)
+      and @completed[recent % max_window]
+        == time_of(@graph, @latencies.costs(), recent * stage_count + 2)
+  }
 
 // A link, and the first cycle in which it lets its event happen.
 type Bound { link: Link, cycle: Int }
 
 const unbound = Bound { link: no_link, cycle: 0 }
 
+// Whether the cycle is the one that the link stands for, as a link of the event `at`.
+spec fn Pipeline.agrees(self, bound: Bound, at: Int) -> Bool {
+  bound.cycle == arrival(@graph, @latencies.costs(), at, bound.link)
+    and (not bound.link.exists(at) or at - bound.link.distance() < @graph.size)
+}
+
 // Where links tie, the first is blamed. So each event lists its ordinary links before its stalls.
 fn Pipeline.advance(edit self, needs: Needs) {
+  claim @latencies == old @latencies
+
   width = @after_fetch(@width, :fetch_width)
   order = @after_fetch(1, :fetch_order)
   window = @after_completion(@window, :fetch, :window)
@@ -72,11 +86,21 @@ fn Pipeline.advance(edit self, needs: Needs) {
   start = max(max(fetch + @latencies.cycles(:decode), a.cycle), max(b.cycle, c.cycle))
   completion = start + @latencies.cycles(needs.work)
 
+  spec before = @graph
   @graph.extend([
     Event { links: [width.link, order.link, window.link, restart.link] },
     Event { links: [Link(1, Cause.decode.kind()), a.link, b.link, c.link] },
     Event { links: [Link(1, needs.work.kind()), no_link, no_link, no_link] },
   ])
+  spec costs = @latencies.costs()
+  proof graph.later_events_change_nothing(before, @graph, costs, before.size)
+  prove time_of(@graph, costs, before.size) == fetch
+  prove time_of(@graph, costs, before.size + 1) == start
+  prove time_of(@graph, costs, before.size + 2) == completion
+  prove length_of(@graph, costs) == max(@cycles, completion) by {
+    unfold graph.end_of(@graph, costs, @graph.size) 4
+  }
+
   @fetched[@number % max_window] = fetch
   @completed[@number % max_window] = completion
   @cycles = max(@cycles, completion)
@@ -86,6 +110,8 @@ fn Pipeline.advance(edit self, needs: Needs) {
 
 // Makes the next fetch wait for the fetch `age` instructions ago, if there was one.
 inline fn Pipeline.after_fetch(self, age: Count, cause: Cause) -> Bound {
+  claim @agrees(result, @graph.size)
+
   if age > @number { return unbound }
   Bound {
     link: Link(age * stage_count, cause.kind()),
@@ -95,6 +121,8 @@ inline fn Pipeline.after_fetch(self, age: Count, cause: Cause) -> Bound {
 
 // Makes a stage of the next instruction wait for the completion `age` instructions ago.
 inline fn Pipeline.after_completion(self, age: Count, stage: Stage, cause: Cause) -> Bound {
+  claim @agrees(result, stage.event_of(@number))
+
   if age > @number { return unbound }
   Bound {
     link: Link(stage.event_of(age) - Stage.completion.event_of(0), cause.kind()),
@@ -105,6 +133,8 @@ inline fn Pipeline.after_completion(self, age: Count, stage: Stage, cause: Cause
 // An instruction that has left the window completed before this one was fetched, whatever the
 // latencies are. So it needs no link, and that keeps every link short.
 inline fn Pipeline.after_dependency(self, dependency: Dependency) -> Bound {
+  claim @agrees(result, @graph.size + 1)
+
   age = @number - dependency.number
   if age >= @window { unbound } else { @after_completion(age, :execution, dependency.cause) }
 }
