@@ -2,7 +2,7 @@
 // columns get their widths in advance, and each row is written as soon as it's made.
 import cli
 import io
-import ./code { Instruction }
+import ./machine { Cause }
 import ./pipeline { Run, Stage, instruction_of }
 import ./schedule { Schedule }
 import ./slack
@@ -17,15 +17,10 @@ pub data Span {
 pub Span is cli.Cli
 
 // Lists when each instruction ran, its slack, and why it waited.
-pub fn trace(
-  program: [Instruction],
-  run: Run,
-  schedule: Schedule,
-  span: Span,
-  write: fn([u8]) fails io.Error,
-) {
+pub fn trace(run: Run, span: Span, write: fn([u8]) fails io.Error) {
+  schedule = run.schedule()
   slacks = slack.slacks(schedule)
-  listing = Listing(program, run)
+  listing = Listing(run)
   write(listing.header(["fetch", "start", "done", "slack"], "held up by"))
   for number in span.from..min(span.from + span.count, run.addresses.size) {
     (fetch, execution) = (Stage.fetch.event_of(number), Stage.execution.event_of(number))
@@ -46,6 +41,24 @@ fn reasons(schedule: Schedule, number: Size) -> Text {
 
 fn describe(wait: Wait) -> Text { "{wait.cause.label} (#{wait.blocker}) for {wait.cycles}" }
 
+// Lists the links of the critical chain that lead to the span's instructions.
+pub fn chain(run: Run, span: Span, write: fn([u8]) fails io.Error) {
+  schedule = run.schedule()
+  listing = Listing(run)
+  write(listing.header(["adds", "cycle"], "event       after"))
+  schedule.critical_chain().each_link((link, event) => {
+    number = instruction_of(event)
+    if span.from <= number < span.from + span.count {
+      blocker = instruction_of(event - link.distance())
+      var remark = "{Stage.of(event).name.pad_end(10)}  {Cause.of(link).label}"
+      if blocker != number { remark.add(" (#{blocker})") }
+      write(listing.row(number, [link.cost(schedule.costs), schedule.times[event]], remark))
+    }
+  })
+
+  write(span.footer(run))
+}
+
 // Says where the run goes on, if it does.
 fn Span.footer(self, run: Run) -> Text {
   size = run.addresses.size
@@ -64,12 +77,12 @@ type Listing {
   cycle_width: Size,
 }
 
-fn Listing.new(program: [Instruction], run: Run) -> Listing {
-  assembly = program.map(instruction => instruction.assembly())
+fn Listing.new(run: Run) -> Listing {
+  assembly = run.program.map(instruction => instruction.assembly())
   Listing {
     addresses: run.addresses,
     number_width: "{run.addresses.size - 1}".size,
-    address_width: max("{program.size - 1}".size, "address".size),
+    address_width: max("{run.program.size - 1}".size, "address".size),
     assembly_width: max(assembly.map(text => text.size).max() else 0, "instruction".size),
     cycle_width: max("{run.cycles}".size, "slack".size),
     assembly,

@@ -3,19 +3,22 @@ import cli
 import io
 import system
 import ./assembler
-import ./code { Instruction }
+import ./code
 import ./listings { Span }
 import ./machine { Latencies, Shape }
 import ./pipeline { Run }
 import ./processor { Limits }
-import ./schedule { Schedule }
 
 // Runs a program on an invented processor, and explains what held it up.
 type Command =
-  | assemble(source: cli.File, AssembleOptions)       // turn assembly language into a byte program
-  | run(program: cli.File, Latencies, Shape, Limits)  // run a byte program
+  // turn assembly language into a byte program
+  | assemble(source: cli.File, AssembleOptions)
+  // run a byte program
+  | run(program: cli.File, Latencies, Shape, Limits)
   // list each instruction's timing, slack and waits
   | trace(program: cli.File, Span, Latencies, Shape, Limits)
+  // list the links of the critical chain
+  | chain(program: cli.File, Span, Latencies, Shape, Limits)
 
 data AssembleOptions {
   out: cli.File,  // where to write the byte program
@@ -36,45 +39,29 @@ fn assemble(source: cli.File, out: cli.File) {
   io.save_or_print(out.path(), add => add(code.encode(program)))
 }
 
-// Emulates the program in a file, and has `show` write something about the run.
-fn with_run(
-  file: cli.File,
-  latencies: Latencies,
-  shape: Shape,
-  limits: Limits,
-  show: fn([Instruction], Run, Schedule) fails io.Error,
-) {
+fn emulate(file: cli.File, latencies: Latencies, shape: Shape, limits: Limits) -> Run {
   bytes = io.read(file.path())
-  program = code.decode(bytes) catch e { fail BadProgram { message: "{file.text()}: {e}" } }
-  run = pipeline.emulate(program, limits, shape, latencies) catch e {
+  pipeline.emulate(code.decode(bytes), limits, shape, latencies) catch e {
     fail BadProgram { message: "{file.text()}: {e}" }
   }
-
-  show(program, run, Schedule(run.graph, latencies.costs()))
 }
 
 fn perform(command: Command) {
   match command {
     :assemble(source, options) => assemble(source, options.out)
-    :run(file, latencies, shape, limits) => with_run(
-      file,
-      latencies,
-      shape,
-      limits,
-      (_, run, _) => {
-        for number in run.printed { Console.print("{number}") }
-        Console.print("{run.cycles} cycles")
-      },
-    )
-    :trace(file, span, latencies, shape, limits) => with_run(
-      file,
-      latencies,
-      shape,
-      limits,
-      (program, run, schedule) => {
-        io.with_stdout(write => listings.trace(program, run, schedule, span, write))
-      },
-    )
+    :run(file, latencies, shape, limits) => {
+      run = emulate(file, latencies, shape, limits)
+      for number in run.printed { Console.print("{number}") }
+      Console.print("{run.cycles} cycles")
+    }
+    :trace(file, span, latencies, shape, limits) => {
+      run = emulate(file, latencies, shape, limits)
+      io.with_stdout(write => listings.trace(run, span, write))
+    }
+    :chain(file, span, latencies, shape, limits) => {
+      run = emulate(file, latencies, shape, limits)
+      io.with_stdout(write => listings.chain(run, span, write))
+    }
   }
 }
 

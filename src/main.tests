@@ -92,3 +92,25 @@ test "trace lists part of a run, on the machine that's asked for" with scenarios
     expect run_command("trace sample.bin --from 5").stdout.ends_with("last instruction is #4.\n")
   })
 }
+
+test "chain lists the links that add up to the run" with scenarios {
+  with_sample(() => {
+    expect run_command("chain sample.bin") == printout("""
+      #  address  instruction      adds  cycle  event       after
+      0        0  load r1, r0, 0      1      1  execution   decoding
+      0        0  load r1, r0, 0    104    105  completion  cache miss
+      1        1  add r1, r1, 6       0    105  execution   operand (#0)
+      1        1  add r1, r1, 6       1    106  completion  simple operation
+      2        2  mul r2, r1, 7       0    106  execution   operand (#1)
+      2        2  mul r2, r1, 7      10    116  completion  multiplication
+      3        3  print r2            0    116  execution   operand (#2)
+      3        3  print r2            1    117  completion  simple operation
+      """)
+    expect run_command("chain sample.bin --from 2 --count 1 --multiply 3") == printout("""
+      #  address  instruction      adds  cycle  event       after
+      2        2  mul r2, r1, 7       0    106  execution   operand (#1)
+      2        2  mul r2, r1, 7       3    109  completion  multiplication
+      The run goes on to #4. For more, use --from 3.
+      """)
+  })
+}

@@ -7,6 +7,7 @@ import ./graph { Event, Link, arrival, length_of, no_link, time_of }
 import ./hazards { Dependency, Hazards, Needs }
 import ./machine { Cause, Count, Latencies, Shape, max_window }
 import ./processor { Limits }
+import ./schedule { Schedule }
 
 // Each instruction adds one event to the graph for each of these, in this order.
 pub type Stage = fetch | execution | completion
@@ -16,17 +17,24 @@ pub fn Stage.event_of(self, number: Int) -> Int { number * stage_count + Int(sel
 pub fn Stage.of(event: Size) -> Stage { Stage.all[event % stage_count] }
 pub fn instruction_of(event: Size) -> Size { event / stage_count }
 
-pub data Run {
-  printed: List<Int>,
-  addresses: List<u32>,  // Where each instruction that ran is in the program.
-  graph: List<Event>,
-  cycles: Int,  // This comes from the emulator's own timing, and not from the graph.
+pub type Run {
+  pub readonly program: List<Instruction>,
+  pub readonly latencies: Latencies,
+  pub readonly printed: List<Int>,
+  pub readonly addresses: List<u32>,  // Where each instruction that ran is in the program.
+  pub readonly graph: List<Event>,
+  pub readonly cycles: Int,  // This comes from the emulator's own timing, and not from the graph.
+}
+  // The emulator counts exactly as many cycles as the graph's longest chain has.
+  claim @cycles == length_of(@graph, @latencies.costs())
+
+pub fn Run.schedule(self) -> Schedule {
+  claim length_of(result.events, result.costs) == @cycles
+
+  Schedule(@graph, @latencies.costs())
 }
 
 pub fn emulate(program: [Instruction], limits: Limits, shape: Shape, latencies: Latencies) -> Run {
-  // The emulator counts exactly as many cycles as the graph's longest chain has.
-  claim if succeeds { result.cycles == length_of(result.graph, latencies.costs()) }
-
   var hazards = Hazards(shape, program.size, limits.memory_words)
   var pipeline = Pipeline { width: shape.width, window: shape.window, latencies }
   var addresses = List<u32>()
@@ -35,7 +43,14 @@ pub fn emulate(program: [Instruction], limits: Limits, shape: Shape, latencies: 
     addresses.push(step.address)
   })
 
-  Run { printed, addresses, cycles: pipeline.cycles, graph: take pipeline.graph }
+  Run {
+    program,
+    latencies,
+    printed,
+    addresses,
+    cycles: pipeline.cycles,
+    graph: take pipeline.graph,
+  }
 }
 
 type Pipeline {

@@ -24,7 +24,7 @@ test "on a clocked machine, the slack is free and one more cycle isn't" (
 ) {
   run = sample.run()
   held = Int(pick) % run.graph.size
-  slack = slacks(Schedule(run.graph, sample.latencies().costs()))[held]
+  slack = slacks(run.schedule())[held]
   steps = steps_of(sample.program())
   for extra in 0..=1 {
     delays = Map.of_pairs([(held, slack + extra)])

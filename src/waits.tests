@@ -6,7 +6,7 @@ import ./sample_runs { small_memory }
 // it.
 fn last_waits(source: Str, shape: Shape = Shape {}) -> (Wait?, Wait?) {
   run = pipeline.emulate(assemble("{source}\nhalt"), small_memory, shape, Latencies {})
-  schedule = Schedule(run.graph, Latencies {}.costs())
+  schedule = run.schedule()
   number = run.addresses.size - 2
   (before_fetch(schedule, number), before_execution(schedule, number))
 }
