@@ -8,12 +8,13 @@ import ./listings { Span }
 import ./machine { Latencies, Shape }
 import ./pipeline { Run }
 import ./processor { Limits }
+import ./report
 
 // Runs a program on an invented processor, and explains what held it up.
 type Command =
   // turn assembly language into a byte program
   | assemble(source: cli.File, AssembleOptions)
-  // run a byte program
+  // run a byte program, and report what held it up
   | run(program: cli.File, Latencies, Shape, Limits)
   // list each instruction's timing, slack and waits
   | trace(program: cli.File, Span, Latencies, Shape, Limits)
@@ -51,8 +52,7 @@ fn perform(command: Command) {
     :assemble(source, options) => assemble(source, options.out)
     :run(file, latencies, shape, limits) => {
       run = emulate(file, latencies, shape, limits)
-      for number in run.printed { Console.print("{number}") }
-      Console.print("{run.cycles} cycles")
+      io.with_stdout(write => write(report.describe_run(run)))
     }
     :trace(file, span, latencies, shape, limits) => {
       run = emulate(file, latencies, shape, limits)

@@ -45,9 +45,35 @@ test "assemble won't overwrite its source" with scenarios {
   })
 }
 
-test "run shows what the program printed, and how long it took" with scenarios {
+fn printout(lines: Str) -> CommandResult { CommandResult { stdout: "{lines}\n" } }
+
+test "run reports what held the program up" with scenarios {
   with_sample(() => {
-    expect run_command("run sample.bin") == CommandResult { stdout: "42\n117 cycles\n" }
+    expect run_command("run sample.bin") == printout("""
+      Printed 42
+      5 instructions took 117 cycles, in a graph of 15 events.
+
+      The critical chain has 117 cycles, in 8 links.
+        link              count  cycles  share
+        cache miss            1     104  88.9%
+        multiplication        1      10   8.5%
+        simple operation      2       2   1.7%
+        decoding              1       1   0.9%
+        operand               3       0   0.0%
+
+      Why instructions waited. Waits overlap, so they can add up to more than the run.
+        cause        waits  cycles
+        operand          3     324
+        fetch width      1       1
+
+      Each instruction's share of the chain, and its slack and waits in cycles.
+        address  instruction     runs  chain  least slack  mean slack  mean wait  mostly for
+              0  load r1, r0, 0     1  89.7%            0         0.0        0.0
+              1  add r1, r1, 6      1   0.9%            0         0.0      104.0  operand
+              2  mul r2, r1, 7      1   8.5%            0         0.0      105.0  operand
+              3  print r2           1   0.9%            0         0.0      115.0  operand
+              4  halt               1   0.0%          114       114.0        1.0  fetch width
+      """)
   })
 }
 
@@ -66,8 +92,6 @@ test "a damaged or runaway program gets a message, and no report" with scenarios
     )
   })
 }
-
-fn printout(lines: Str) -> CommandResult { CommandResult { stdout: "{lines}\n" } }
 
 test "trace lists each instruction's timing, slack and waits" with scenarios {
   with_sample(() => {

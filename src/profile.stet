@@ -1,0 +1,73 @@
+// Adds up a run's critical chain, waits and slack, by cause and by place in the program.
+import ./graph { kind_count }
+import ./machine { Cause }
+import ./pipeline { Run, Stage, instruction_of }
+import ./schedule { Schedule }
+import ./slack
+import ./waits { Wait }
+
+// How often something happened, and how many cycles that came to.
+pub data Tally { count: Int = 0, cycles: Int = 0 }
+
+fn Tally.add(edit self, cycles: Int) {
+  @count += 1
+  @cycles += cycles
+}
+
+// The totals over every run of the instruction at one address.
+pub data Site {
+  runs: Int = 0,
+  chain_cycles: Int = 0,
+  least_slack: Int = Int.max_value(),
+  total_slack: Int = 0,
+  waited: [Int; kind_count] = [0; kind_count],  // The cycles, by the cause's kind.
+}
+
+// Returns the cause that it waited longest for, if it ever waited.
+pub fn Site.main_cause(self) -> Cause? {
+  Cause.all.filter(cause => @waited[cause.kind()] > 0).max_by(cause => @waited[cause.kind()])
+}
+
+// The arrays have an item for each kind of link, and `sites` has one for each address.
+pub data Profile {
+  chain: [Tally; kind_count] = [Tally {}; kind_count],
+  waits: [Tally; kind_count] = [Tally {}; kind_count],
+  sites: List<Site>,
+}
+
+pub fn Profile.new(run: Run) -> Profile {
+  schedule = run.schedule()
+  var profile = Profile { sites: List.filled(run.program.size, Site {}) }
+  profile.add_chain(run, schedule)
+  profile.add_instructions(run, schedule)
+  profile
+}
+
+// A link's cycles are charged to the instruction that it comes from. So the restart after a
+// mispredicted branch is charged to the branch.
+fn Profile.add_chain(edit self, run: Run, schedule: Schedule) {
+  schedule.critical_chain().each_link((link, event) => {
+    cycles = link.cost(schedule.costs)
+    @chain[link.kind()].add(cycles)
+    @sites[run.addresses[instruction_of(event - link.distance())]].chain_cycles += cycles
+  })
+}
+
+fn Profile.add_instructions(edit self, run: Run, schedule: Schedule) {
+  slacks = slack.slacks(schedule)
+  for number, address in run.addresses {
+    spare = slacks[Stage.execution.event_of(number)]
+    edit site = @sites[address]
+    site.runs += 1
+    site.least_slack = min(site.least_slack, spare)
+    site.total_slack += spare
+
+    if waits.before_fetch(schedule, number) is some(wait) { @add_wait(address, wait) }
+    if waits.before_execution(schedule, number) is some(wait) { @add_wait(address, wait) }
+  }
+}
+
+fn Profile.add_wait(edit self, address: u32, wait: Wait) {
+  @waits[wait.cause.kind()].add(wait.cycles)
+  @sites[address].waited[wait.cause.kind()] += wait.cycles
+}
