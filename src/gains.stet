@@ -18,6 +18,25 @@ pub fn Part.latency(self, latencies: Latencies) -> Latency {
   }
 }
 
+// What to try if the user doesn't say: each part takes half as long.
+pub fn halved(base: Latencies) -> List<Improvement> {
+  Part.all.map(part => Improvement { part, latency: part.latency(base) / 2 })
+}
+
+pub type BadRequest = repeated(Part) | slower(Part)
+
+pub fn check_requests(base: Latencies, improvements: [Improvement]) fails BadRequest {
+  claim if succeeds {
+    improvements.all(one => one.latency <= one.part.latency(base))
+  }
+
+  for at, improvement in improvements {
+    part = improvement.part
+    if improvement.latency > part.latency(base) { fail :slower(part) }
+    if improvements[..at].any(earlier => earlier.part == part) { fail :repeated(part) }
+  }
+}
+
 pub fn improved(base: Latencies, improvements: [Improvement]) -> Latencies {
   Latencies {
     memory: new_latency(:memory, base, improvements),

@@ -4,8 +4,9 @@ import io
 import system
 import ./assembler
 import ./code
+import ./gains { BadRequest, Improvement, Part }
 import ./listings { Span }
-import ./machine { Latencies, Shape }
+import ./machine { Latencies, Latency, Shape }
 import ./pipeline { Run }
 import ./processor { Limits }
 import ./report
@@ -14,8 +15,8 @@ import ./report
 type Command =
   // turn assembly language into a byte program
   | assemble(source: cli.File, AssembleOptions)
-  // run a byte program, and report what held it up
-  | run(program: cli.File, Latencies, Shape, Limits)
+  // run a byte program, and report what held it up and what would help
+  | run(program: cli.File, RunOptions, Latencies, Shape, Limits)
   // list each instruction's timing, slack and waits
   | trace(program: cli.File, Span, Latencies, Shape, Limits)
   // list the links of the critical chain
@@ -25,7 +26,13 @@ data AssembleOptions {
   out: cli.File,  // where to write the byte program
 }
 
+data RunOptions {
+  // try memory, multiply, cache or branch at this latency, in place of halving all four
+  faster: List<(Part, Latency)>,
+}
+
 Command is cli.Cli
+RunOptions is cli.Cli { faster as "--faster PART=CYCLES" }
 AssembleOptions is cli.Cli { out as "-o --out FILE" }
 
 // The program that the user gave is at fault, and not the command line or a file system.
@@ -40,6 +47,13 @@ fn assemble(source: cli.File, out: cli.File) {
   io.save_or_print(out.path(), add => add(code.encode(program)))
 }
 
+fn RunOptions.improvements(self, base: Latencies) -> List<Improvement> {
+  if @faster.is_empty() { return gains.halved(base) }
+  requested = @faster.map(((part, latency)) => Improvement { part, latency })
+  gains.check_requests(base, requested)
+  requested
+}
+
 fn emulate(file: cli.File, latencies: Latencies, shape: Shape, limits: Limits) -> Run {
   bytes = io.read(file.path())
   pipeline.emulate(code.decode(bytes), limits, shape, latencies) catch e {
@@ -50,9 +64,13 @@ fn emulate(file: cli.File, latencies: Latencies, shape: Shape, limits: Limits) -
 fn perform(command: Command) {
   match command {
     :assemble(source, options) => assemble(source, options.out)
-    :run(file, latencies, shape, limits) => {
+    :run(file, options, latencies, shape, limits) => {
+      improvements = options.improvements(latencies)
       run = emulate(file, latencies, shape, limits)
-      io.with_stdout(write => write(report.describe_run(run)))
+      io.with_stdout(write => {
+        write(report.describe_run(run))
+        write("\n" + report.describe_gains(run, improvements))
+      })
     }
     :trace(file, span, latencies, shape, limits) => {
       run = emulate(file, latencies, shape, limits)
@@ -65,12 +83,16 @@ fn perform(command: Command) {
   }
 }
 
+fn usage_error(message: LogLine) -> u8 { cli.report(cli.invalid("holdup", message)) }
+
 fn main() -> u8 {
   command = cli.read<Command>("holdup") catch e { return cli.report(e) }
   perform(command) catch failure {
     return match failure {
       BadProgram(e) => io.report(1, "holdup: {system.unquoted_line(e.message)}")
-      WouldOverwriteSource(_) => cli.report(cli.invalid("holdup", "--out is the source file"))
+      WouldOverwriteSource(_) => usage_error("--out is the source file")
+      BadRequest(:repeated(part)) => usage_error("--faster names {part.name} twice")
+      BadRequest(:slower(part)) => usage_error("--faster would make {part.name} slower")
       io.Error(e) => io.report(2, "holdup: {e}")
     }
   }

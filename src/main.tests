@@ -47,9 +47,9 @@ test "assemble won't overwrite its source" with scenarios {
 
 fn printout(lines: Str) -> CommandResult { CommandResult { stdout: "{lines}\n" } }
 
-test "run reports what held the program up" with scenarios {
+test "run reports what held the program up, and what would help" with scenarios {
   with_sample(() => {
-    expect run_command("run sample.bin") == printout("""
+    expect run_command("run sample.bin --faster memory=20 --faster multiply=3") == printout("""
       Printed 42
       5 instructions took 117 cycles, in a graph of 15 events.
 
@@ -73,7 +73,54 @@ test "run reports what held the program up" with scenarios {
               2  mul r2, r1, 7      1   8.5%            0         0.0      105.0  operand
               3  print r2           1   0.9%            0         0.0      115.0  operand
               4  halt               1   0.0%          114       114.0        1.0  fetch width
+
+      What faster parts would save. Each row is measured on the graph, with those links shortened.
+        faster                         cycles  saved  share
+        memory, from 100 to 20 cycles      37     80  68.4%
+        multiply, from 10 to 3 cycles     110      7   6.0%
+        memory + multiply                  30     87  74.4%
+
+      How the pairs interact, in cycles saved.
+        pair               first  second  both  verdict
+        memory + multiply     80       7    87  independent
       """)
+  })
+}
+
+test "run halves every latency, unless it's told what to try" with scenarios {
+  with_sample(() => {
+    report = run_command("run sample.bin --multiply 7").stdout
+    expect report.contains("  multiply, from 7 to 3 cycles           110      4   3.5%\n")
+    expect report.contains("  memory + multiply + cache + branch      58     56  49.1%\n")
+    expect run_command("run sample.bin --faster cache=0").stdout
+      .ends_with("share\n  cache, from 4 to 0 cycles     113      4   3.4%\n")
+  })
+}
+
+test "run names the improvement that uncovers the other" with scenarios {
+  with_sample(() => {
+    write_file("both.s", "load r1, r0, 0\nmul r2, r0, 3\nhalt")
+    expect run_command("assemble both.s -o both.bin") == CommandResult {}
+    for (options, verdict) in [
+      ("--multiply 104", "HELP ONLY TOGETHER"),
+      ("--multiply 50", "multiply helps only after memory"),
+      ("--multiply 200", "memory helps only after multiply"),
+    ] {
+      result = run_command("run both.bin --faster memory=0 --faster multiply=0 {options}")
+      expect result.stdout.ends_with("  {verdict}\n")
+    }
+  })
+}
+
+test "an improvement that's slower or repeated is refused" with scenarios {
+  with_sample(() => {
+    expect run_command("run sample.bin --memory 30 --faster memory=31") == CommandResult {
+      exit_code: 2,
+      stderr: "holdup: --faster would make memory slower (see --help)\n",
+    }
+
+    expect run_command("run sample.bin --faster cache=1 --faster cache=2")
+      == CommandResult { exit_code: 2, stderr: "holdup: --faster names cache twice (see --help)\n" }
   })
 }
 

@@ -1,5 +1,6 @@
 // Writes the report on a whole run.
 import unicode { Align, format_table }
+import ./gains { Gain, Improvement }
 import ./machine { Cause }
 import ./pipeline { Run }
 import ./profile { Profile, Tally }
@@ -88,6 +89,72 @@ fn sites_section(run: Run, profile: Profile) -> Text {
 }
 
 fn mean(total: Int, count: Int) -> Text { (F64(total) / F64(count)).to_fixed(1) }
+
+pub fn describe_gains(run: Run, improvements: [Improvement]) -> Text {
+  found = gains.predict(run.graph, run.latencies, gains.combinations(improvements))
+  if improvements.size < 2 { return gains_section(run, found) }
+  gains_section(run, found) + "\n" + pairs_section(found)
+}
+
+fn gains_section(run: Run, found: [Gain]) -> Text {
+  rows = found.map(gain => {
+    name = match gain.improvements[..] {
+      [one] => "{one.part.name}, from {one.part.latency(run.latencies)} to {one.latency} cycles"
+      else => joined_names(gain)
+    }
+
+    row([
+      name,
+      (run.cycles - gain.saved).with_commas(),
+      gain.saved.with_commas(),
+      percent(gain.saved, run.cycles),
+    ])
+  })
+
+  section(
+    "What faster parts would save. Each row is measured on the graph, with those links shortened.",
+    [("faster", :left), ("cycles", :right), ("saved", :right), ("share", :right)],
+    rows,
+  )
+}
+
+fn pairs_section(found: [Gain]) -> Text {
+  var rows = List<List<Text>>()
+  for gain in found {
+    [first, second] = gain.improvements[..] else continue
+    (first_saves, second_saves) = (saved_alone(found, first), saved_alone(found, second))
+    verdict = match gains.interaction(first_saves, second_saves, gain.saved) {
+      :no_help => "no help"
+      :only_together => "HELP ONLY TOGETHER"
+      :first_uncovers_second => "{second.part.name} helps only after {first.part.name}"
+      :second_uncovers_first => "{first.part.name} helps only after {second.part.name}"
+      :better_together => "better together"
+      :independent => "independent"
+      :overlapping => "overlapping"
+    }
+
+    rows.push(row([
+      joined_names(gain),
+      first_saves.with_commas(),
+      second_saves.with_commas(),
+      gain.saved.with_commas(),
+      verdict,
+    ]))
+  }
+
+  section(
+    "How the pairs interact, in cycles saved.",
+    [("pair", :left), ("first", :right), ("second", :right), ("both", :right), ("verdict", :left)],
+    rows,
+  )
+}
+
+fn saved_alone(found: [Gain], improvement: Improvement) -> Int {
+  alone = found.first_where(gain => gain.improvements == [improvement])
+  alone?.saved else panic("each improvement is also tried alone")
+}
+
+fn joined_names(gain: Gain) -> Text { gain.improvements.map(one => one.part.name).join(" + ") }
 
 // Leaves out the causes that never came up.
 fn largest_first(tallies: [Tally]) -> List<(Cause, Tally)> {
