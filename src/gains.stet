@@ -117,7 +117,9 @@ pub fn interaction(first: Int, second: Int, both: Int) -> Interaction {
   if max(first, second) <= negligible { return :only_together }
   if surplus < -negligible { return :overlapping }
   if surplus <= negligible { return :independent }
-  if second <= negligible { return :first_uncovers_second }
-  if first <= negligible { return :second_uncovers_first }
+
+  // One uncovers the other if that saves next to nothing alone, beside what it adds afterward.
+  if second <= (both - first) / 20 { return :first_uncovers_second }
+  if first <= (both - second) / 20 { return :second_uncovers_first }
   :better_together
 }

@@ -63,9 +63,12 @@ test "each kind of interaction, at its edges" {
   expect interaction(0, 0, 0) == :no_help
   expect interaction(0, 0, 1) == :only_together
   expect interaction(5, 5, 100) == :only_together
-  expect interaction(6, 5, 100) == :first_uncovers_second
-  expect interaction(5, 6, 100) == :second_uncovers_first
+  expect interaction(6, 4, 100) == :first_uncovers_second
+  expect interaction(4, 6, 100) == :second_uncovers_first
+  expect interaction(6, 5, 100) == :better_together
+  expect interaction(5, 6, 100) == :better_together
   expect interaction(6, 6, 100) == :better_together
+  expect interaction(90, 4, 100) == :better_together  // Alone it saves 4, and afterward only 10.
   expect interaction(47, 47, 100) == :better_together
   expect interaction(47, 48, 100) == :independent
   expect interaction(100, 0, 100) == :independent
