@@ -38,6 +38,15 @@ pub fn check_requests(base: Latencies, improvements: [Improvement]) fails BadReq
 }
 
 pub fn improved(base: Latencies, improvements: [Improvement]) -> Latencies {
+  // A part that's named gets a latency that was asked for it, and any other is left alone.
+  claim every part: Part {
+    if improvements.any(one => one.part == part) {
+      improvements.has(Improvement { part, latency: part.latency(result) })
+    } else {
+      part.latency(result) == part.latency(base)
+    }
+  }
+
   Latencies {
     memory: new_latency(:memory, base, improvements),
     multiply: new_latency(:multiply, base, improvements),
