@@ -1,0 +1,39 @@
+#!/bin/sh
+# Runs the examples, which have millions of events, through the built program.
+set -eu
+examples=$(dirname "$0")/../examples
+
+expect_line() {
+  grep -qE -- "$2" "$1" || { echo "expected '$2' in $1, but got: $(cat "$1")"; exit 1; }
+}
+
+# Prints the number of cycles that the emulator counted in a report.
+cycles_in() { sed -n 's/.* took \([0-9,]*\) cycles.*/\1/p' "$1"; }
+
+for name in together sieve; do
+  "$PROGRAM" assemble "$examples/$name.s" -o "$name.bin"
+  "$PROGRAM" run "$name.bin" > "$name.txt"
+  expect_line "$name.txt" "^The critical chain has $(cycles_in "$name.txt") cycles"
+
+  # The prediction is what the faster machine really takes.
+  "$PROGRAM" run "$name.bin" --memory 50 --multiply 5 --faster branch=12 > faster.txt
+  expect_line "$name.txt" "^  memory \+ multiply +$(cycles_in faster.txt) "
+done
+
+expect_line sieve.txt '^Printed 78498$'
+expect_line together.txt '^  memory \+ multiply +0 +2 +5,000,000  HELP ONLY TOGETHER$'
+
+# Both listings end with the print, in the run's last cycle.
+"$PROGRAM" trace together.bin --from 2100000 > trace.txt
+expect_line trace.txt '^2100002 +23  print r3 +[0-9]+ +10600002 +10600003 +0  '
+"$PROGRAM" chain together.bin --from 2100000 > chain.txt
+expect_line chain.txt '^2100002 +23  print r3 +1 +10600003  completion'
+
+# A program that never halts is stopped at the default limit.
+echo 'again: jump again' > endless.s
+"$PROGRAM" assemble endless.s -o endless.bin
+code=0
+"$PROGRAM" run endless.bin > out 2> err || code=$?
+[ "$code" = 1 ]
+[ ! -s out ]
+expect_line err "hadn't halted after 30,000,000 instructions"
