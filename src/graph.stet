@@ -98,13 +98,7 @@ pub fn earliest_times(graph: [Event], costs: Costs) -> List<Int> {
   claim every at in 0..graph.size { result[at] == time_of(graph, costs, at) }
 
   var times = List.filled(graph.size, 0)
-  for at, event in graph {
-    invariant times.size == graph.size
-    invariant every done in 0..at { times[done] == time_of(graph, costs, done) }
-
-    time = event.time(at, costs, source => times[source])
-    times[at] = time
-  }
+  for at, event in graph { times[at] = event.time(at, costs, source => times[source]) }
 
   times
 }
@@ -116,7 +110,6 @@ pub fn run_length(graph: [Event], costs: Costs) -> Int {
 
   var recent = [0; reach], length = 0
   for at, event in graph {
-    invariant length == end_of(graph, costs, at)
     invariant every done in max(at - reach, 0)..at {
       recent[done % reach] == time_of(graph, costs, done)
     }

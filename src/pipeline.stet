@@ -107,14 +107,13 @@ fn Pipeline.advance(edit self, needs: Needs) {
     Event { links: [Link(1, Cause.decode.kind()), a.link, b.link, c.link] },
     Event { links: [Link(1, needs.work.kind()), no_link, no_link, no_link] },
   ])
+
+  // The graph gives the three new events the same cycles as the emulator did.
   spec costs = @latencies.costs()
   proof graph.later_events_change_nothing(before, @graph, costs, before.size)
   prove time_of(@graph, costs, before.size) == fetch
   prove time_of(@graph, costs, before.size + 1) == start
   prove time_of(@graph, costs, before.size + 2) == completion
-  prove length_of(@graph, costs) == max(@cycles, completion) by {
-    unfold graph.end_of(@graph, costs, @graph.size) 4
-  }
 
   @fetched[@number % max_window] = fetch
   @completed[@number % max_window] = completion

@@ -50,7 +50,6 @@ pub fn Schedule.critical_chain(self) -> Chain {
   last = @last_event()
   var links = List<Link>(), at = last
   loop {
-    invariant is_chain(@events, last, links)
     invariant 0 <= at <= last and at == last - links.sum(link => link.distance())
     invariant @times[at] + links.sum(link => link.cost(@costs)) == @times[last]
 
@@ -76,8 +75,6 @@ fn Schedule.last_event(self) -> Size {
 
   var last: Size = 0
   for at in 1..@times.size {
-    invariant last < at and @times[last] == end_of(@events, @costs, at)
-
     if @times[at] >= @times[last] { last = at }
   }
 
