@@ -17,4 +17,27 @@
    never the sum of the separate gains.
 5. A predicted gain is what I'd get by running the program on the faster machine, and it's never a
    loss.
-6. A damaged or runaway program gets a message that says what's wrong, and never a crash or a report.
+6. An invalid or runaway program gets a message that says what's wrong, and never a crash or a
+   report.
+
+## Other rules
+- An instruction's slack is that of its execution: it could start, or finish, that much later.
+- A whole wait is blamed on the link that ended it. In a tie, ordinary fetching and decoding come
+  before a stall, and a needed result comes before a busy unit.
+- A fetch's wait is counted from the previous fetch, and an execution's from the end of decoding.
+- If several chains are longest, the one shown ends at the last event that ends the run, and follows
+  the blamed links back.
+- A link's cycles on the chain are charged to the instruction that it comes from.
+- A pair is "independent" if its gain is within a twentieth of the sum of the separate gains,
+  "overlapping" if it's less, and "better together" if it's more. Of such a better pair, one "helps
+  only after" the other if it saves at most a twentieth as much alone as it does afterward.
+- `--faster` refuses a latency above the machine's, and a part that's named twice. Halving rounds
+  down.
+- A shift uses the lowest six bits of its count, and `shr` fills with zeros. A `jump` is never
+  mispredicted.
+- Using a word outside memory, or running past the last instruction, is a fault. What the program
+  had printed by then isn't shown.
+- An endless loop would fill the computer's memory with its graph, so a run stops with a fault after
+  30 million instructions. `--max-instructions` changes that.
+- A byte program has no checksum, so a changed byte can make another valid program.
+- `assemble` won't write over its own source, and reports only one mistake at a time.
