@@ -1,4 +1,5 @@
 import ./assembler { assemble }
+import ./code { Instruction, Op }
 import ./processor { Limits, execute }
 
 fn needs_of(source: Str, shape: Shape = Shape {}) -> List<Needs> {
@@ -42,4 +43,28 @@ test "loads wait for stores, lines and memory slots" {
 test "a loop's branch is mispredicted the first time and the last" {
   needs = needs_of("set r1, 5\nagain: sub r1, r1, 1\nbne r1, r0, again\nhalt")
   for number, one in needs { expect one.is_mispredicted == (number is 2 | 10) }
+}
+
+test "a jump is never mispredicted" {
+  needs = needs_of("jump over\nback: halt\nover: jump back")
+  expect needs.map(one => one.is_mispredicted) == [false, false, false]
+}
+
+// Runs one branch again and again, taken for each T. Returns an x for each wrong guess.
+fn wrong_guesses(op: Op, outcomes: Str) -> Text {
+  var hazards = Hazards(Shape {}, 1, 0), marks = ""
+  for number, outcome in outcomes.bytes {
+    step = Step { address: 0, instruction: Instruction { op }, word: 0, is_taken: outcome == 'T' }
+    marks.add(if hazards.admit(number, step).is_mispredicted { "x" } else { "." })
+  }
+
+  marks
+}
+
+test "every kind of branch has a two-bit predictor" {
+  op: Op = each(:branch_if_equal, :branch_if_not_equal, :branch_if_less, :branch_if_not_less)
+  expect wrong_guesses(op, "TTTTTNNNN") == "x....xx.."
+  expect wrong_guesses(op, "NNNNNTTTT") == ".....xx.."
+  expect wrong_guesses(op, "TTTNTTTNT") == "x..x...x."
+  expect wrong_guesses(op, "TNTN") == "xxxx"
 }

@@ -1,6 +1,6 @@
 // Generated programs and machines, for tests. They're small, so that instructions often collide.
 import ./assembler { assemble }
-import ./code { Instruction }
+import ./code { Instruction, Op }
 import ./machine { Latencies, Shape }
 import ./pipeline { Run }
 import ./processor { Limits, Step }
@@ -12,14 +12,23 @@ pub type Word = Int where 0 <= it < 32
 pub type Window = Int where 1 <= it <= 24
 pub type Cycles = Int where 0 <= it <= 20
 
+pub type LowRegister = Int where 0 <= it <= 3
+pub type Arithmetic = Op where it.form is :compute
+pub type Branch = Op where it.form is :branch
+
+// Multiplication has a case of its own too, so that the multipliers are often busy.
 pub type Line =
-  | add(Few, Few, Few)
+  | set(LowRegister, i32)
+  | compute(Arithmetic, LowRegister, LowRegister, LowRegister)
+  | compute_with_number(Arithmetic, LowRegister, LowRegister, i32)
   | multiply(Few, Few, Few)
   | load(Few, Word)
   | load_via(Few, Few)
   | store(Few, Word)
   | store_via(Few, Few)
-  | skip_if_less(Few, Few)
+  | skip_if(Branch, LowRegister, LowRegister)
+  | skip
+  | print(LowRegister)
 
 pub data Sample {
   lines: List<Line>,
@@ -34,13 +43,17 @@ pub fn Sample.program(self) -> List<Instruction> {
   var source = "set r1, 1\nset r2, 11\nset r9, {@passes}\nagain:\n"
   for at, line in @lines {
     source += match line {
-      :add(d, a, b) => "add r{d}, r{a}, r{b}\n"
+      :set(d, number) => "set r{d}, {number}\n"
+      :compute(op, d, a, b) => "{op.mnemonic} r{d}, r{a}, r{b}\n"
+      :compute_with_number(op, d, a, number) => "{op.mnemonic} r{d}, r{a}, {number}\n"
       :multiply(d, a, b) => "mul r{d}, r{a}, r{b}\n"
       :load(d, word) => "load r{d}, r0, {word}\n"
       :load_via(d, a) => "and r4, r{a}, 31\nload r{d}, r4, 0\n"
       :store(b, word) => "store r{b}, r0, {word}\n"
       :store_via(b, a) => "and r4, r{a}, 31\nstore r{b}, r4, 0\n"
-      :skip_if_less(a, b) => "blt r{a}, r{b}, skip{at}\nadd r{a}, r{a}, -7\nskip{at}:\n"
+      :skip_if(op, a, b) => "{op.mnemonic} r{a}, r{b}, skip{at}\nadd r{a}, r{a}, -7\nskip{at}:\n"
+      :skip => "jump skip{at}\nhalt\nskip{at}:\n"
+      :print(a) => "print r{a}\n"
     }
   }
 
@@ -65,4 +78,20 @@ pub fn steps_of(program: [Instruction]) -> List<Step> {
   var steps = List<Step>()
   _ = processor.execute(program, small_memory, step => steps.push(step))
   steps
+}
+
+test "a sample can run every operation" {
+  op = each(Op.all)
+  line: Line = match op.form {
+    :bare | :constant => :set(1, 5)
+    :compute => :compute(op, 1, 2, 3)
+    :load => :load(1, 0)
+    :store => :store(1, 0)
+    :branch => :skip_if(op, 1, 2)
+    :jump => :skip
+    :print => :print(1)
+  }
+
+  sample = Sample { lines: [line], passes: 1, sizes: [1; 4], window: 1, speeds: [0; 4] }
+  expect steps_of(sample.program()).any(step => step.instruction.op == op)
 }
