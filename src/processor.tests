@@ -1,4 +1,5 @@
 import ./assembler { assemble }
+import ./sample_runs { Sample, small_memory }
 
 const small = Limits { memory_words: 8, max_instructions: 100 }
 
@@ -76,4 +77,78 @@ test "faults" {
 test "the limit counts the halt" {
   expect printed_by("print r0\n".repeat(99) + "halt").size == 99
   expect printed_by("print r0\n".repeat(100) + "halt") fails Fault.too_long(100)
+}
+
+test "each fault is explained" {
+  expect "{Fault.outside_memory(3, -1)}"
+    == "the instruction at address 3 uses word -1, which is outside memory"
+  expect "{Fault.ran_off_the_end}" == "the program ran off its end without a halt"
+  expect "{Fault.too_long(1)}"
+    == "the program hadn't halted after 1 instruction (see --max-instructions)"
+}
+
+// A plain version of the table in README.md, for programs that halt. It returns the steps and the
+// printed numbers. The clocked machine is given the real steps, so this is what checks those.
+fn interpret(program: [Instruction]) -> (List<Step>, List<Int>) {
+  var registers = Map<u8, Int>(), memory = Map<Int, Int>()
+  var steps = List<Step>(), printed = List<Int>(), address = 0
+  loop {
+    instruction = program[address]
+    (name, number) = (instruction.op.mnemonic, Int(instruction.number))
+    (a, b) = (registers.get(instruction.a) else 0, registers.get(instruction.b) else 0)
+    word = if name is "load" | "store" { a + number } else { 0 }
+    is_taken = goes_to_label(name, a, b)
+    steps.push(Step { address: u32(address), instruction, word, is_taken })
+
+    match name {
+      "halt" => return (steps, printed)
+      "set" => registers[instruction.d] = number
+      "load" => registers[instruction.d] = memory.get(word) else 0
+      "store" => memory[word] = b
+      "print" => printed.push(a)
+      "beq" | "bne" | "blt" | "bge" | "jump" => {}
+      else =>
+        registers[instruction.d] = arithmetic(name, a, if instruction.b == 0 { number } else { b })
+    }
+
+    registers[0] = 0
+    address = if is_taken { number } else { address + 1 }
+  }
+}
+
+fn goes_to_label(name: Str, a: Int, b: Int) -> Bool {
+  match name {
+    "beq" => a == b
+    "bne" => a != b
+    "blt" => a < b
+    "bge" => a >= b
+    else => name == "jump"
+  }
+}
+
+// Works out the exact answer, and then keeps its lowest 64 bits.
+fn arithmetic(name: Str, a: Int, b: Int) -> Int {
+  scale = i128(1) << b.floor_mod(64)
+  Int.wrap(match name {
+    "add" => i128(a) + b
+    "sub" => i128(a) - b
+    "mul" => i128(a) * b
+    "and" => i128(a & b)
+    "or" => i128(a | b)
+    "xor" => i128(a ^ b)
+    "shl" => i128(a) * scale
+    "shr" => i128(u64.wrap(a)) / scale
+    else => panic("there's no arithmetic called {name}")
+  })
+}
+
+test "a program does what a plain interpreter does" (sample: Sample) {
+  // Printing the registers in place of the halt shows results that nothing else used.
+  var program = sample.program()
+  _ = program.pop()
+  program.append(assemble("print r1\nprint r2\nprint r3\nhalt"))
+
+  var steps = List<Step>()
+  printed = execute(program, small_memory, step => steps.push(step))
+  expect (steps, printed) == interpret(program)
 }
