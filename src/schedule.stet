@@ -1,5 +1,5 @@
 // When each event of a graph happens, and the critical chain that sets the run's length.
-import ./graph { Costs, Event, Link, end_of, length_of, time_of }
+import ./graph { Costs, Event, Link, arrival, end_of, length_of, time_of }
 
 pub type Schedule {
   pub readonly events: [Event],
@@ -15,10 +15,20 @@ pub fn Schedule.new(events: [Event], costs: Costs) -> Schedule {
   Schedule { events, costs, times: graph.earliest_times(events, costs) }
 }
 
+// The first of an event's links that lets it happen no sooner than it does.
+pub spec fn blamed_link(events: [Event], costs: Costs, at: Int) -> Link? {
+  if not 0 <= at < events.size { return none }
+  events[at].links.first_where(link => {
+    link.exists(at) and arrival(events, costs, at, link) == time_of(events, costs, at)
+  })
+}
+
 // Returns the last link that the event was waiting for, or the first of those that tie. There's
 // none if the event has no links.
 pub fn Schedule.deciding_link(self, at: Size) -> Link? {
   require at < @events.size
+  claim result == blamed_link(@events, @costs, at)
+  claim (result is none) == @events[at].links.all(link => not link.exists(at))
 
   for link in @events[at].links {
     if link.exists(at) and @times[at - link.distance()] + link.cost(@costs) == @times[at] {
@@ -40,12 +50,33 @@ pub spec fn is_chain(events: [Event], last: Int, links: [Link]) -> Bool {
   is_chain(events, last, later) and earliest.exists(at) and events[at].links.has(earliest)
 }
 
+// Whether each link is the one that's blamed for its event.
+pub spec fn follows_blame(events: [Event], costs: Costs, last: Int, links: [Link]) -> Bool {
+  earliest = links.last() else return true
+  later = links[..links.size - 1]
+  at = last - later.sum(link => link.distance())
+  follows_blame(events, costs, last, later) and blamed_link(events, costs, at) == earliest
+}
+
+// Whether `last` is the last of the events that end the run.
+pub spec fn ends_run(events: [Event], costs: Costs, last: Int) -> Bool {
+  0 <= last < events.size
+    and time_of(events, costs, last) == length_of(events, costs)
+    and every at in last + 1..events.size { time_of(events, costs, at) < length_of(events, costs) }
+}
+
 pub fn Schedule.critical_chain(self) -> Chain {
   require not @events.is_empty()
 
   // It's a real chain, and it's exactly as long as the run.
   claim is_chain(@events, result.last, result.links)
   claim result.links.sum(link => link.cost(@costs)) == length_of(@events, @costs)
+
+  // Of the longest chains, it's the one that follows the blame all the way back from the run's end.
+  claim ends_run(@events, @costs, result.last)
+  claim follows_blame(@events, @costs, result.last, result.links)
+  claim blamed_link(@events, @costs, result.last - result.links.sum(link => link.distance()))
+    is none
 
   last = @last_event()
   var links = List<Link>(), at = last
@@ -72,6 +103,7 @@ pub fn Schedule.length(self) -> Int {
 fn Schedule.last_event(self) -> Size {
   require not @events.is_empty()
   claim result < @events.size and @times[result] == length_of(@events, @costs)
+  claim ends_run(@events, @costs, result)
 
   var last: Size = 0
   for at in 1..@times.size {

@@ -16,6 +16,18 @@ test "the first of two links that tie is blamed" {
   expect Schedule(events, unit_costs).deciding_link(2) == Link(1, 3)
 }
 
+test "the chain ends at the last of the events that end the run" {
+  events = [event([]), event([(1, 5)]), event([(2, 2)]), event([(1, 3)]), event([(4, 4)])]
+  expect Schedule(events, unit_costs).critical_chain()
+    == Chain { last: 3, links: [Link(1, 3), Link(2, 2)] }
+}
+
+test "the chain goes back through links that take no time" {
+  events = [event([]), event([(1, 0)]), event([(1, 4)])]
+  expect Schedule(events, unit_costs).critical_chain()
+    == Chain { last: 2, links: [Link(1, 4), Link(1, 0)] }
+}
+
 test "following the chain reaches each of its events on time" (sketch: Sketch, costs: Costs) {
   events = [event([])] + graph_of(sketch)
   times = plain_times(events, costs, Map())

@@ -38,6 +38,17 @@ test "each reason for a late execution" {
     == Wait { cause: :memory_slot, cycles: 104, blocker: 0 }
 }
 
+test "ordinary fetching is blamed before a stall that ends in the same cycle" {
+  // One fetch a cycle reaches the third set in cycle 2, just as the first leaves the window.
+  expect last_waits("set r1, 1\nset r2, 1\nset r3, 1", Shape { width: 1, window: 2 }).0
+    == Wait { cause: :fetch_width, cycles: 1, blocker: 1 }
+}
+
 test "a needed result is blamed before the unit that made it" {
   expect last_waits("mul r1, r0, 1\nmul r2, r1, 1").1?.cause == :operand
+  expect last_waits("store r0, r0, 0\nload r1, r0, 0").1?.cause == :stored_value
+  expect last_waits("load r1, r0, 0\nload r2, r1, 8", Shape { memory_slots: 1 }).1?.cause
+    == :operand
+  expect last_waits("load r1, r0, 0\nstore r1, r0, 8", Shape { memory_slots: 1 }).1?.cause
+    == :operand
 }
