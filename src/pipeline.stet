@@ -29,6 +29,7 @@ pub type Run {
   claim @cycles == length_of(@graph, @latencies.costs())
 
 pub fn Run.schedule(self) -> Schedule {
+  claim result.events == @graph and result.costs == @latencies.costs()
   claim length_of(result.events, result.costs) == @cycles
 
   Schedule(@graph, @latencies.costs())

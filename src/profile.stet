@@ -1,5 +1,5 @@
 // Adds up a run's critical chain, waits and slack, by cause and by place in the program.
-import ./graph { kind_count }
+import ./graph { kind_count, length_of }
 import ./machine { Cause }
 import ./pipeline { Run, Stage, instruction_of }
 import ./schedule { Schedule }
@@ -36,6 +36,10 @@ pub data Profile {
 }
 
 pub fn Profile.new(run: Run) -> Profile {
+  // The chain's cycles add up to the run's, both by cause and by address.
+  claim result.chain.sum(tally => tally.cycles) == run.cycles
+  claim result.sites.sum(site => site.chain_cycles) == run.cycles
+
   schedule = run.schedule()
   var profile = Profile { sites: List.filled(run.program.size, Site {}) }
   profile.add_chain(run, schedule)
@@ -46,7 +50,23 @@ pub fn Profile.new(run: Run) -> Profile {
 // A link's cycles are charged to the instruction that it comes from. So the restart after a
 // mispredicted branch is charged to the branch.
 fn Profile.add_chain(edit self, run: Run, schedule: Schedule) {
-  schedule.critical_chain().each_link((link, event) => {
+  claim @chain.sum(tally => tally.cycles)
+    == (old @chain).sum(tally => tally.cycles) + length_of(schedule.events, schedule.costs)
+  claim @sites.sum(site => site.chain_cycles)
+    == (old @sites).sum(site => site.chain_cycles) + length_of(schedule.events, schedule.costs)
+
+  chain = schedule.critical_chain()
+  spec var left = chain.links.size
+  chain.each_link((link, event) => {
+    invariant 0 <= left <= chain.links.size
+    invariant @chain.sum(tally => tally.cycles)
+      == (old @chain).sum(tally => tally.cycles)
+        + chain.links[left..].sum(one => one.cost(schedule.costs))
+    invariant @sites.sum(site => site.chain_cycles)
+      == (old @sites).sum(site => site.chain_cycles)
+        + chain.links[left..].sum(one => one.cost(schedule.costs))
+
+    spec left -= 1
     cycles = link.cost(schedule.costs)
     @chain[link.kind()].add(cycles)
     @sites[run.addresses[instruction_of(event - link.distance())]].chain_cycles += cycles
@@ -54,6 +74,9 @@ fn Profile.add_chain(edit self, run: Run, schedule: Schedule) {
 }
 
 fn Profile.add_instructions(edit self, run: Run, schedule: Schedule) {
+  claim @chain == old @chain
+  claim @sites.sum(site => site.chain_cycles) == (old @sites).sum(site => site.chain_cycles)
+
   slacks = slack.slacks(schedule)
   for number, address in run.addresses {
     spare = slacks[Stage.execution.event_of(number)]

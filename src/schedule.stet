@@ -115,11 +115,27 @@ fn Schedule.last_event(self) -> Size {
 
 // Calls `visit` with each link and the event that it leads to, from the start of the run.
 pub fn Chain.each_link<E>(self, visit: fn(Link, Size) fails E) {
-  var at = @last - @links.sum(link => link.distance())
-  for link in reverse @links {
-    at += link.distance()
-    visit(link, at)
+  claim if succeeds { call_visit.calls.size == @links.size }
+  claim before call_visit(link, event, _) {
+    position = @links.size - 1 - call_visit.calls.size
+    position >= 0
+      and link == @links[position]
+      and event == @last - @links[..position].sum(later => later.distance())
   }
+
+  var at = @last - @links.sum(link => link.distance())
+  for position, link in reverse @links {
+    invariant at == @last - @links[..position].sum(later => later.distance())
+    invariant call_visit.calls.size == @links.size - position
+
+    at += link.distance()
+    call_visit(link, at, visit)
+  }
+}
+
+// A claim can't name a callback's calls, so they all go through here.
+inline fn call_visit<E>(link: Link, event: Size, visit: fn(Link, Size) fails E) {
+  visit(link, event)
 }
 
 pub proof fn no_chain_is_longer(events: [Event], costs: Costs, last: Int, links: [Link]) {
