@@ -2,10 +2,11 @@
 // columns get their widths in advance, and each row is written as soon as it's made.
 import cli
 import io
+import ./graph { time_of }
 import ./machine { Cause }
 import ./pipeline { Run, Stage, instruction_of }
 import ./schedule { Schedule }
-import ./slack
+import ./slack { is_free }
 import ./waits { Wait }
 
 // Some instructions of a run, by their numbers.
@@ -18,6 +19,19 @@ pub Span is cli.Cli
 
 // Lists when each instruction ran, its slack, and why it waited.
 pub fn trace(run: Run, span: Span, write: fn([u8]) fails io.Error) {
+  // A row has the cycles of its instruction's events, and all the delay that its execution has
+  // free.
+  spec costs = run.latencies.costs()
+  claim before Listing.row(_, number, cycles, _) {
+    cycles.size == 4
+      and every stage: Stage {
+        cycles[Int(stage)] == time_of(run.graph, costs, stage.event_of(number))
+      }
+      and every delay: Size {
+        is_free(run.graph, costs, Stage.execution.event_of(number), delay) == (delay <= cycles[3])
+      }
+  }
+
   schedule = run.schedule()
   slacks = slack.slacks(schedule)
   listing = Listing(run)
@@ -43,6 +57,16 @@ fn describe(wait: Wait) -> Text { "{wait.cause.label} (#{wait.blocker}) for {wai
 
 // Lists the links of the critical chain that lead to the span's instructions.
 pub fn chain(run: Run, span: Span, write: fn([u8]) fails io.Error) {
+  // A row has what one of the chain's links adds, and the cycle of the event that it leads to.
+  spec costs = run.latencies.costs()
+  spec critical = run.schedule().critical_chain()
+  claim before Listing.row(_, number, cycles, _) {
+    any position, link in critical.links {
+      event = critical.last - critical.links[..position].sum(later => later.distance())
+      number == event / 3 and cycles == [link.cost(costs), time_of(run.graph, costs, event)]
+    }
+  }
+
   schedule = run.schedule()
   listing = Listing(run)
   write(listing.header(["adds", "cycle"], "event       after"))

@@ -185,3 +185,26 @@ test "chain lists the links that add up to the run" with scenarios {
       """)
   })
 }
+
+test "chain ends at the later of two instructions that end the run" with scenarios {
+  with_sample(() => {
+    write_file("tie.s", "beq r0, r0, next\nnext: set r1, 1\nhalt")
+    expect run_command("assemble tie.s -o tie.bin") == CommandResult {}
+    expect run_command("chain tie.bin") == printout("""
+      #  address  instruction     adds  cycle  event       after
+      0        0  beq r0, r0, 1      1      1  execution   decoding
+      0        0  beq r0, r0, 1      1      2  completion  simple operation
+      1        1  set r1, 1         12     14  fetch       mispredicted branch (#0)
+      2        2  halt               0     14  fetch       fetch order (#1)
+      2        2  halt               1     15  execution   decoding
+      2        2  halt               1     16  completion  simple operation
+      """)
+  })
+}
+
+test "a listing that reaches the end of the run doesn't offer more" with scenarios {
+  with_sample(() => {
+    expect run_command("trace sample.bin --count 5") == run_command("trace sample.bin")
+    expect run_command("trace sample.bin --count 4").stdout.ends_with("use --from 4.\n")
+  })
+}

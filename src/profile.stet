@@ -3,7 +3,7 @@ import ./graph { kind_count, length_of }
 import ./machine { Cause }
 import ./pipeline { Run, Stage, instruction_of }
 import ./schedule { Schedule }
-import ./slack
+import ./slack { is_free }
 import ./waits { Wait }
 
 // How often something happened, and how many cycles that came to.
@@ -39,6 +39,15 @@ pub fn Profile.new(run: Run) -> Profile {
   // The chain's cycles add up to the run's, both by cause and by address.
   claim result.chain.sum(tally => tally.cycles) == run.cycles
   claim result.sites.sum(site => site.chain_cycles) == run.cycles
+
+  // Any one run of an instruction can be delayed by the least slack that's given for its address.
+  claim every number, address in run.addresses {
+    address < result.sites.size and every delay: Size {
+      if delay <= result.sites[address].least_slack {
+        is_free(run.graph, run.latencies.costs(), Stage.execution.event_of(number), delay)
+      }
+    }
+  }
 
   schedule = run.schedule()
   var profile = Profile { sites: List.filled(run.program.size, Site {}) }
@@ -76,9 +85,22 @@ fn Profile.add_chain(edit self, run: Run, schedule: Schedule) {
 fn Profile.add_instructions(edit self, run: Run, schedule: Schedule) {
   claim @chain == old @chain
   claim @sites.sum(site => site.chain_cycles) == (old @sites).sum(site => site.chain_cycles)
+  claim every number, address in run.addresses {
+    address < @sites.size and every delay: Size {
+      if delay <= @sites[address].least_slack {
+        is_free(schedule.events, schedule.costs, Stage.execution.event_of(number), delay)
+      }
+    }
+  }
 
   slacks = slack.slacks(schedule)
   for number, address in run.addresses {
+    invariant every done in 0..number {
+      run.addresses[done] < @sites.size
+        and done * 3 + 1 < slacks.size
+        and @sites[run.addresses[done]].least_slack <= slacks[done * 3 + 1]
+    }
+
     spare = slacks[Stage.execution.event_of(number)]
     edit site = @sites[address]
     site.runs += 1
