@@ -18,17 +18,31 @@ pub fn Part.latency(self, latencies: Latencies) -> Latency {
   }
 }
 
+// Whether no part would get a higher latency than it has.
+pub spec fn none_is_slower(base: Latencies, improvements: [Improvement]) -> Bool {
+  every one in improvements { one.latency <= one.part.latency(base) }
+}
+
+pub spec fn names_each_part_once(improvements: [Improvement]) -> Bool {
+  every later in 0..improvements.size {
+    every earlier in 0..later { improvements[earlier].part != improvements[later].part }
+  }
+}
+
 // What to try if the user doesn't say: each part takes half as long.
 pub fn halved(base: Latencies) -> List<Improvement> {
+  claim none_is_slower(base, result) and names_each_part_once(result)
+  claim every part: Part {
+    result.has(Improvement { part, latency: part.latency(base) / 2 })
+  }
+
   Part.all.map(part => Improvement { part, latency: part.latency(base) / 2 })
 }
 
 pub type BadRequest = repeated(Part) | slower(Part)
 
 pub fn check_requests(base: Latencies, improvements: [Improvement]) fails BadRequest {
-  claim if succeeds {
-    improvements.all(one => one.latency <= one.part.latency(base))
-  }
+  claim succeeds == (none_is_slower(base, improvements) and names_each_part_once(improvements))
 
   for at, improvement in improvements {
     part = improvement.part
@@ -61,6 +75,10 @@ fn new_latency(part: Part, base: Latencies, improvements: [Improvement]) -> Late
 
 // Returns each improvement alone, then each pair, and then all of them if that's more than a pair.
 pub fn combinations(improvements: [Improvement]) -> List<List<Improvement>> {
+  claim every choice in result {
+    every one in choice { improvements.has(one) }
+  }
+
   var found: List<List<Improvement>> = improvements.map(improvement => [improvement])
   for at, first in improvements {
     for second in improvements[at + 1..] { found.push([first, second]) }

@@ -4,7 +4,7 @@ import io
 import system
 import ./assembler
 import ./code
-import ./gains { BadRequest, Improvement, Part }
+import ./gains { BadRequest, Improvement, Part, names_each_part_once, none_is_slower }
 import ./listings { Span }
 import ./machine { Latencies, Latency, Shape }
 import ./pipeline { Run }
@@ -48,6 +48,10 @@ fn assemble(source: cli.File, out: cli.File) {
 }
 
 fn RunOptions.improvements(self, base: Latencies) -> List<Improvement> {
+  claim if succeeds {
+    none_is_slower(base, result) and names_each_part_once(result)
+  }
+
   if @faster.is_empty() { return gains.halved(base) }
   requested = @faster.map(((part, latency)) => Improvement { part, latency })
   gains.check_requests(base, requested)

@@ -36,6 +36,8 @@ pub fn Run.schedule(self) -> Schedule {
 }
 
 pub fn emulate(program: [Instruction], limits: Limits, shape: Shape, latencies: Latencies) -> Run {
+  claim if succeeds { result.latencies == latencies }
+
   var hazards = Hazards(shape, program.size, limits.memory_words)
   var pipeline = Pipeline { width: shape.width, window: shape.window, latencies }
   var addresses = List<u32>()

@@ -1,6 +1,7 @@
 // Writes the report on a whole run.
 import unicode { Align, format_table }
-import ./gains { Gain, Improvement }
+import ./gains { Gain, Improvement, improved, none_is_slower }
+import ./graph { length_of }
 import ./machine { Cause }
 import ./pipeline { Run }
 import ./profile { Profile, Tally }
@@ -91,6 +92,16 @@ fn sites_section(run: Run, profile: Profile) -> Text {
 fn mean(total: Int, count: Int) -> Text { (F64(total) / F64(count)).to_fixed(1) }
 
 pub fn describe_gains(run: Run, improvements: [Improvement]) -> Text {
+  proved require none_is_slower(run.latencies, improvements)
+
+  // Each gain that's shown is measured on this run's own graph, and none is a loss.
+  claim before gains_section(_, found) {
+    every gain in found {
+      faster = improved(run.latencies, gain.improvements)
+      gain.saved >= 0 and run.cycles - gain.saved == length_of(run.graph, faster.costs())
+    }
+  }
+
   found = gains.predict(run.graph, run.latencies, gains.combinations(improvements))
   if improvements.size < 2 { return gains_section(run, found) }
   gains_section(run, found) + "\n" + pairs_section(found)
