@@ -137,6 +137,21 @@ pub type Interaction =
 // run give nearly any improvement a few cycles, so a twentieth of the pair's gain counts as
 // nothing.
 pub fn interaction(first: Int, second: Int, both: Int) -> Interaction {
+  // The rules in NOTES.md, with no rounding.
+  spec are_gains = first >= 0 and second >= 0 and both > 0
+  spec extra = both - first - second
+  claim if are_gains {
+    (result is :only_together) == (20 * first <= both and 20 * second <= both)
+      and (result is :independent) == (-both <= 20 * extra <= both)
+      and (result is :overlapping) == (20 * extra < -both)
+  }
+
+  // Nobody is told to buy both unless together they save more than the two do apart,
+  claim if are_gains and result is not (:independent | :overlapping) { extra > 0 }
+
+  // or that a pair is no help when it would save something.
+  claim (result is :no_help) == (both == 0)
+
   if both == 0 { return :no_help }
   negligible = both / 20
   surplus = both - first - second

@@ -208,3 +208,30 @@ test "a listing that reaches the end of the run doesn't offer more" with scenari
     expect run_command("trace sample.bin --count 4").stdout.ends_with("use --from 4.\n")
   })
 }
+
+test "run prints each of the other verdicts" with scenarios {
+  with_sample(() => {
+    // The load and the first multiplication are in a row. Beside them are 100 additions in a row.
+    write_file("row.s", "load r1, r0, 0\nmul r2, r1, 3\n" + "add r3, r3, 1\n".repeat(100) + "halt")
+
+    // The load and the first multiplication are side by side, and each is followed by the other.
+    write_file("cross.s", "load r1, r0, 0\nmul r2, r0, 3\nmul r3, r1, r2\nload r4, r3, 8\nhalt")
+    for name in ["row", "cross"] {
+      expect run_command("assemble {name}.s -o {name}.bin") == CommandResult {}
+    }
+
+    for (arguments, last_row) in [
+      (
+        "row.bin --window 128 --faster memory=90 --faster multiply=0",
+        "10      10    14  overlapping",
+      ),
+      (
+        "cross.bin --multiply 104 --faster memory=50 --faster multiply=54",
+        "50      50   150  better together",
+      ),
+      ("sample.bin --faster memory=100 --faster branch=0", "0       0     0  no help"),
+    ] {
+      expect run_command("run {arguments}").stdout.ends_with("  {last_row}\n")
+    }
+  })
+}

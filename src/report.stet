@@ -130,6 +130,20 @@ fn gains_section(run: Run, found: [Gain]) -> Text {
 }
 
 fn pairs_section(found: [Gain]) -> Text {
+  // A verdict is on a pair's own measured gain, beside what each of the two was measured to save.
+  claim before gains.interaction(first_saves, second_saves, both) {
+    any pair in found {
+      pair.improvements.size == 2
+        and pair.saved == both
+        and found.any(
+          one => one.improvements == [pair.improvements[0]] and one.saved == first_saves
+        )
+        and found.any(
+          one => one.improvements == [pair.improvements[1]] and one.saved == second_saves
+        )
+    }
+  }
+
   var rows = List<List<Text>>()
   for gain in found {
     [first, second] = gain.improvements[..] else continue
