@@ -37,18 +37,24 @@ pub Mistake is Shown {
 // Where the labels are, and how many instructions there are in all.
 type Layout { labels: Map<Text, Size>, size: Size }
 
+// An instruction's first word, and the text after it.
+type Statement { mnemonic: Str, rest: Str }
+
 pub fn assemble(source: Str) -> List<Instruction> fails Mistake {
-  var labels = Map<Text, Size>(), statements = List<(Int, Str)>()
+  claim never panics
+
+  var labels = Map<Text, Size>(), statements = List<(Int, Statement)>()
   for index, line in source.lines() {
     line_number = index + 1
-    (label, statement) = split_line(line)
+    (label, text) = split_line(line)
     if label is some(name) {
       if not is_label(name) { fail Mistake { line_number, problem: :bad_label(name) } }
       if labels.has(name) { fail Mistake { line_number, problem: :repeated_label(name) } }
       labels[name] = statements.size
     }
 
-    if not statement.is_empty() { statements.push((line_number, statement)) }
+    mnemonic = text.words().first() else continue
+    statements.push((line_number, Statement { mnemonic, rest: text.trim_prefix(mnemonic) }))
   }
 
   layout = Layout { labels, size: statements.size }
@@ -70,10 +76,9 @@ fn is_label(name: Str) -> Bool {
   not name.is_empty() and name.bytes.all(byte => byte.is_letter() or byte.is_digit() or byte == '_')
 }
 
-fn parse_instruction(statement: Str, layout: Layout) -> Instruction fails Problem {
-  mnemonic = statement.words().first() else panic("a statement isn't blank")
+fn parse_instruction(statement: Statement, layout: Layout) -> Instruction fails Problem {
+  Statement { mnemonic, rest } = statement
   op = Op.all.first_where(op => op.mnemonic == mnemonic) else fail :unknown_operation(mnemonic)
-  rest = statement.trim_prefix(mnemonic)
   operands = if rest.is_empty() { List<Str>() } else { rest.split(',').map(word => word.trim()) }
 
   match (op.form, operands[..]) {

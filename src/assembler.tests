@@ -48,6 +48,8 @@ test "each mistake is explained" {
   expect complaint("load r1, r2") == "line 1: load takes rD, rA, OFFSET"
   expect complaint("halt r1") == "line 1: halt takes no operands"
   expect complaint("print r16") == "line 1: 'r16' isn't a register from r0 to r15"
+  expect complaint("print x1") == "line 1: 'x1' isn't a register from r0 to r15"
+  expect complaint("set r1, ten") == "line 1: 'ten' isn't a number from -2147483648 to 2147483647"
   expect complaint("set r1, 2147483648")
     == "line 1: '2147483648' isn't a number from -2147483648 to 2147483647"
 }

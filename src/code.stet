@@ -9,12 +9,15 @@
 // A field that the operation doesn't use is 0. Register r0 always holds 0, so the emulator can read
 // a and b and write d without asking which of them an instruction has.
 
-// Every index and sum in this file has to be proved safe, so no input can crash the decoder.
+// A release has to prove that every index and sum in this file is safe.
 must not panic
 
 const magic = "HELD"
 const instruction_bytes = 8
 pub const register_count = 16
+
+// A run keeps each address in 32 bits, and the address after the last has to fit too.
+const max_program_size = Int(u32.max_value())
 
 pub type Register = u8 where it < register_count
 
@@ -54,13 +57,14 @@ pub table Op          | mnemonic: Str | form: Form {
 pub data Instruction { op: Op, d: Register = 0, a: Register = 0, b: Register = 0, number: i32 = 0 }
 
 // An address is an instruction's position in the program, starting at 0.
-pub type Damaged = not_a_program | cut_short | bad_instruction(address: Size)
+pub type Damaged = not_a_program | cut_short | too_large | bad_instruction(address: Size)
 
 pub Damaged is Shown {
   fn text(self) -> Text {
     match self {
       :not_a_program => "this isn't an assembled program, which would start with {magic}"
       :cut_short => "the last instruction is cut short"
+      :too_large => "the program has more than {max_program_size.with_commas()} instructions"
       :bad_instruction(address) => "the instruction at address {address} isn't valid"
     }
   }
@@ -78,6 +82,11 @@ pub fn Instruction.is_valid(self, program_size: Size) -> Bool {
     :jump => @d == 0 and @a == 0 and @b == 0 and 0 <= @number < program_size
     :print => @d == 0 and @b == 0 and @number == 0
   }
+}
+
+pub spec fn is_valid_program(program: [Instruction]) -> Bool {
+  program.size <= max_program_size
+    and every instruction in program { instruction.is_valid(program.size) }
 }
 
 // Returns it in assembly language, with an address in place of a label.
@@ -106,10 +115,16 @@ pub fn encode(program: [Instruction]) -> List<u8> {
 }
 
 pub fn decode(bytes: [u8]) -> List<Instruction> fails Damaged {
+  claim never panics
+  claim terminates
+  claim if succeeds { is_valid_program(result) }
+
   body = bytes.strip_prefix(magic) else fail :not_a_program
   if body.size % instruction_bytes != 0 { fail :cut_short }
 
   size = body.size / instruction_bytes
+  if size > max_program_size { fail :too_large }
+
   var program = List<Instruction>()
   for address in 0..size {
     instruction =

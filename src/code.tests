@@ -32,3 +32,42 @@ test "each kind of bad field is refused" {
   )
   expect decode(concat(["HELD", bytes])) fails :bad_instruction(0)
 }
+
+test "an instruction is refused if it sets a field that its operation doesn't use" {
+  (op, unused) = each(
+    (Op.halt, "dabn"),
+    (Op.set, "ab"),
+    (Op.load, "b"),
+    (Op.store, "d"),
+    (Op.branch_if_less, "d"),
+    (Op.jump, "dab"),
+    (Op.print, "dbn"),
+  )
+
+  for at, field in "dabn".bytes {
+    var bytes = encode([Instruction { op }, Instruction { op: :halt }])
+    bytes[5 + at] = 1
+    if unused.has(field) {
+      expect decode(bytes) fails :bad_instruction(0)
+    } else {
+      expect decode(bytes) succeeds
+    }
+  }
+}
+
+test "a branch or a jump can only go to one of the program's instructions" {
+  op = each(Op.all.filter(op => op.form is :branch | :jump))
+  number: i32 = each(-1, 0, 1, 2)
+  program = [Instruction { op: :halt }, Instruction { op, number }]
+  if number is 0 | 1 {
+    expect decode(encode(program)) == program
+  } else {
+    expect decode(encode(program)) fails :bad_instruction(1)
+  }
+}
+
+test "each kind of damage is explained" {
+  expect "{Damaged.cut_short}" == "the last instruction is cut short"
+  expect "{Damaged.too_large}" == "the program has more than 4,294,967,295 instructions"
+  expect "{Damaged.bad_instruction(7)}" == "the instruction at address 7 isn't valid"
+}
