@@ -16,8 +16,16 @@ pub data Dependency { number: Int, cause: Cause }
 
 pub data Needs { dependencies: [Dependency; 3], work: Cause, is_mispredicted: Bool = false }
 
+// Whether it's nobody, or an instruction that ran before the one with this number.
+pub spec fn is_earlier(other: Int, number: Int) -> Bool { nobody <= other < number }
+
+pub spec fn Needs.precede(self, number: Int) -> Bool {
+  every dependency in @dependencies { is_earlier(dependency.number, number) }
+}
+
 // Identical units, which are handed out in turn.
 type Pool { users: List<Int>, next: Size = 0 }
+  claim @next < @users.size
 
 fn Pool.new(size: Count) -> Pool { Pool { users: List.filled(size, nobody) } }
 
@@ -43,7 +51,23 @@ pub type Hazards {
   memory_slots: Pool,
 }
 
+// Whether it has a place for each of a program's instructions and words.
+pub spec fn Hazards.fits(self, program_size: Int, memory_words: Int) -> Bool {
+  @counters.size == program_size and @word_writers.size == memory_words and @cache.size > 0
+}
+
+// Whether it only remembers instructions that ran before the one with this number.
+pub spec fn Hazards.precede(self, number: Int) -> Bool {
+  every writer in @register_writers { is_earlier(writer, number) }
+    and every writer in @word_writers { is_earlier(writer, number) }
+    and every entry in @cache { is_earlier(entry.filled_by, number) }
+    and every user in @multipliers.users { is_earlier(user, number) }
+    and every user in @memory_slots.users { is_earlier(user, number) }
+}
+
 pub fn Hazards.new(shape: Shape, program_size: Size, memory_words: Size) -> Hazards {
+  claim result.fits(program_size, memory_words) and result.precede(0)
+
   Hazards {
     word_writers: List.filled(memory_words, nobody),
     cache: List.filled(shape.cache_lines, CacheEntry {}),
@@ -55,6 +79,9 @@ pub fn Hazards.new(shape: Shape, program_size: Size, memory_words: Size) -> Haza
 
 // Call this once for each instruction that runs, in order.
 pub inline fn Hazards.admit(edit self, number: Size, step: Step) -> Needs {
+  // An instruction never waits for itself, or for a later one.
+  claim if (old self).precede(number) { result.precede(number) and @precede(number + 1) }
+
   instruction = step.instruction
   a = Dependency { number: @register_writers[instruction.a], cause: :operand }
   b = Dependency { number: @register_writers[instruction.b], cause: :operand }

@@ -2,11 +2,11 @@
 //
 // Instructions are fetched in order, and execute as soon as they can. Nothing waits for a later
 // instruction, so each one is timed as it comes, and idle cycles cost nothing to emulate.
-import ./code { Instruction }
+import ./code { Instruction, is_valid_program }
 import ./graph { Event, Link, arrival, length_of, no_link, time_of }
 import ./hazards { Dependency, Hazards, Needs }
 import ./machine { Cause, Count, Latencies, Shape, max_window }
-import ./processor { Limits }
+import ./processor { Fault, Limits }
 import ./schedule { Schedule }
 
 // Each instruction adds one event to the graph for each of these, in this order.
@@ -16,6 +16,9 @@ const stage_count = 3
 pub fn Stage.event_of(self, number: Int) -> Int { number * stage_count + Int(self) }
 pub fn Stage.of(event: Size) -> Stage { Stage.all[event % stage_count] }
 pub fn instruction_of(event: Size) -> Size { event / stage_count }
+
+// A cycle is an Int. Stopping here leaves ample room for one more instruction's latencies.
+const max_cycles = 1 << 62
 
 pub type Run {
   pub readonly program: List<Instruction>,
@@ -36,12 +39,22 @@ pub fn Run.schedule(self) -> Schedule {
 }
 
 pub fn emulate(program: [Instruction], limits: Limits, shape: Shape, latencies: Latencies) -> Run {
+  proved require is_valid_program(program)
   claim if succeeds { result.latencies == latencies }
+
+  // Whatever the program does, it halts within the limit or gets a fault.
+  claim never panics
+  claim terminates
+  claim if succeeds { 0 < result.addresses.size <= limits.max_instructions }
 
   var hazards = Hazards(shape, program.size, limits.memory_words)
   var pipeline = Pipeline { width: shape.width, window: shape.window, latencies }
   var addresses = List<u32>()
   printed = processor.execute(program, limits, step => {
+    invariant pipeline.number == addresses.size
+    invariant hazards.fits(program.size, limits.memory_words) and hazards.precede(addresses.size)
+
+    if pipeline.cycles > max_cycles { fail Fault.too_many_cycles }
     pipeline.advance(hazards.admit(addresses.size, step))
     addresses.push(step.address)
   })
@@ -90,7 +103,9 @@ spec fn Pipeline.agrees(self, bound: Bound, at: Int) -> Bool {
 
 // Where links tie, the first is blamed. So each event lists its ordinary links before its stalls.
 fn Pipeline.advance(edit self, needs: Needs) {
-  claim @latencies == old @latencies
+  proved require needs.precede(@number) and @cycles <= max_cycles
+  claim never panics
+  claim @latencies == old @latencies and @number == old @number + 1
 
   width = @after_fetch(@width, :fetch_width)
   order = @after_fetch(1, :fetch_order)

@@ -25,6 +25,7 @@ pub type Fault =
   | outside_memory(address: u32, word: Int)
   | ran_off_the_end
   | too_long(max_instructions: Size)
+  | too_many_cycles
 
 pub Fault is Shown {
   fn text(self) -> Text {
@@ -35,12 +36,17 @@ pub Fault is Shown {
       :too_long(limit) =>
         "the program hadn't halted after {limit.with_noun("instruction", "instructions")} "
           + "(see --max-instructions)"
+      :too_many_cycles => "the program took more cycles than can be counted"
     }
   }
 }
 
 // Calls `visit` for each instruction that runs, up to the halt, and returns the printed numbers.
-pub inline fn execute(program: [Instruction], limits: Limits, visit: fn(Step)) -> List<Int> {
+pub inline fn execute<E>(
+  program: [Instruction],
+  limits: Limits,
+  visit: fn(Step) fails E,
+) -> List<Int> {
   var registers = [0; register_count], memory = List.filled(limits.memory_words, 0)
   var printed = List<Int>(), address: u32 = 0
 

@@ -83,6 +83,7 @@ test "each fault is explained" {
   expect "{Fault.outside_memory(3, -1)}"
     == "the instruction at address 3 uses word -1, which is outside memory"
   expect "{Fault.ran_off_the_end}" == "the program ran off its end without a halt"
+  expect "{Fault.too_many_cycles}" == "the program took more cycles than can be counted"
   expect "{Fault.too_long(1)}"
     == "the program hadn't halted after 1 instruction (see --max-instructions)"
 }
