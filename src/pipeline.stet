@@ -2,6 +2,8 @@
 //
 // Instructions are fetched in order, and execute as soon as they can. Nothing waits for a later
 // instruction, so each one is timed as it comes, and idle cycles cost nothing to emulate.
+part proofs/pipeline
+
 import ./code { Instruction, is_valid_program }
 import ./graph { Event, Link, arrival, length_of, no_link, time_of }
 import ./hazards { Dependency, Hazards, Needs }

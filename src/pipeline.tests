@@ -26,6 +26,10 @@ test "every event happens in the same cycle as on a clocked machine" (sample: Sa
   check_against_clock(sample.program(), sample.shape(), sample.latencies())
 }
 
+test "a program's graph is the same at any latencies" (sample: Sample, other: Latencies) {
+  expect emulate(sample.program(), small_memory, sample.shape(), other).graph == sample.run().graph
+}
+
 test "the widest windows fill up, and their oldest instructions still count" {
   // The last add is just inside or just outside the window of the load that it needs.
   gap = each(max_window - 2, max_window - 1, max_window)
