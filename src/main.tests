@@ -129,12 +129,13 @@ fn refusal(message: Str) -> CommandResult {
 }
 
 test "a damaged or runaway program gets a message, and no report" with scenarios {
+  command = each("run", "trace", "chain")
   with_sample(() => {
-    expect run_command("run sample.s")
+    expect run_command("{command} sample.s")
       == refusal("sample.s: this isn't an assembled program, which would start with HELD")
-    expect run_command("run sample.bin --memory-words 0")
+    expect run_command("{command} sample.bin --memory-words 0")
       == refusal("sample.bin: the instruction at address 0 uses word 0, which is outside memory")
-    expect run_command("run sample.bin --max-instructions 4") == refusal(
+    expect run_command("{command} sample.bin --max-instructions 4") == refusal(
       "sample.bin: the program hadn't halted after 4 instructions (see --max-instructions)"
     )
   })
@@ -232,6 +233,42 @@ test "run prints each of the other verdicts" with scenarios {
       ("sample.bin --faster memory=100 --faster branch=0", "0       0     0  no help"),
     ] {
       expect run_command("run {arguments}").stdout.ends_with("  {last_row}\n")
+    }
+  })
+}
+
+const tour: [u8] = embed "golden/tour.s"
+const tour_report: [u8] = embed "golden/tour.run.txt"
+const tour_trace: [u8] = embed "golden/tour.trace.txt"
+const tour_chain: [u8] = embed "golden/tour.chain.txt"
+
+test "each command's whole text, for a loop with every kind of wait" with scenarios {
+  with_sample(() => {
+    write_file("tour.s", tour)
+    expect run_command("assemble tour.s -o tour.bin") == CommandResult {}
+    for (command, text) in [("run", tour_report), ("trace", tour_trace), ("chain", tour_chain)] {
+      expect run_command("{command} tour.bin --memory-slots 1 --window 8 --memory 20")
+        == CommandResult { stdout: text.utf8_lossy() }
+    }
+  })
+}
+
+test "the defaults are the ones in README.md and NOTES.md" {
+  expect Shape {}
+    == Shape { width: 4, window: 64, multipliers: 1, memory_slots: 4, cache_lines: 512 }
+  expect Latencies {} == Latencies { memory: 100, cache: 4, multiply: 10, branch: 12 }
+  expect Limits {} == Limits { memory_words: 1_048_576, max_instructions: 30_000_000 }
+  expect Span {} == Span { from: 0, count: 40 }
+}
+
+test "an option that's out of range is refused" with scenarios {
+  with_sample(() => {
+    for option in [
+      "--width 0", "--window 1025", "--multipliers 0", "--cache-lines 0", "--memory 65536",
+    ] {
+      result = run_command("run sample.bin {option}")
+      expect result.exit_code == 2 and result.stdout == ""
+      expect result.stderr.contains(option.cut(' ').0)
     }
   })
 }
