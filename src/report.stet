@@ -91,16 +91,19 @@ fn sites_section(run: Run, profile: Profile) -> Text {
 
 fn mean(total: Int, count: Int) -> Text { (F64(total) / F64(count)).to_fixed(1) }
 
+pub spec fn are_measured(run: Run, found: [Gain]) -> Bool {
+  every gain in found {
+    faster = improved(run.latencies, gain.improvements)
+    gain.saved >= 0 and run.cycles - gain.saved == length_of(run.graph, faster.costs())
+  }
+}
+
 pub fn describe_gains(run: Run, improvements: [Improvement]) -> Text {
   proved require none_is_slower(run.latencies, improvements)
 
   // Each gain that's shown is measured on this run's own graph, and none is a loss.
-  claim before gains_section(_, found) {
-    every gain in found {
-      faster = improved(run.latencies, gain.improvements)
-      gain.saved >= 0 and run.cycles - gain.saved == length_of(run.graph, faster.costs())
-    }
-  }
+  claim before gains_section(_, found) { are_measured(run, found) }
+  claim before pairs_section(found) { are_measured(run, found) }
 
   found = gains.predict(run.graph, run.latencies, gains.combinations(improvements))
   if improvements.size < 2 { return gains_section(run, found) }
