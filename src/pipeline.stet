@@ -133,7 +133,7 @@ fn Pipeline.advance(edit self, needs: Needs) {
   proof graph.later_events_change_nothing(before, @graph, costs, before.size)
   prove time_of(@graph, costs, before.size) == fetch
   prove time_of(@graph, costs, before.size + 1) == start
-  prove time_of(@graph, costs, before.size + 2) == completion
+  prove time_of(@graph, costs, before.size + 2) == completion  // This one may end the run.
 
   @fetched[@number % max_window] = fetch
   @completed[@number % max_window] = completion

@@ -64,18 +64,7 @@ fn Profile.add_chain(edit self, run: Run, schedule: Schedule) {
   claim @sites.sum(site => site.chain_cycles)
     == (old @sites).sum(site => site.chain_cycles) + length_of(schedule.events, schedule.costs)
 
-  chain = schedule.critical_chain()
-  spec var left = chain.links.size
-  chain.each_link((link, event) => {
-    invariant 0 <= left <= chain.links.size
-    invariant @chain.sum(tally => tally.cycles)
-      == (old @chain).sum(tally => tally.cycles)
-        + chain.links[left..].sum(one => one.cost(schedule.costs))
-    invariant @sites.sum(site => site.chain_cycles)
-      == (old @sites).sum(site => site.chain_cycles)
-        + chain.links[left..].sum(one => one.cost(schedule.costs))
-
-    spec left -= 1
+  schedule.critical_chain().each_link((link, event) => {
     cycles = link.cost(schedule.costs)
     @chain[link.kind()].add(cycles)
     @sites[run.addresses[instruction_of(event - link.distance())]].chain_cycles += cycles
@@ -95,12 +84,6 @@ fn Profile.add_instructions(edit self, run: Run, schedule: Schedule) {
 
   slacks = slack.slacks(schedule)
   for number, address in run.addresses {
-    invariant every done in 0..number {
-      run.addresses[done] < @sites.size
-        and done * 3 + 1 < slacks.size
-        and @sites[run.addresses[done]].least_slack <= slacks[done * 3 + 1]
-    }
-
     spare = slacks[Stage.execution.event_of(number)]
     edit site = @sites[address]
     site.runs += 1

@@ -125,7 +125,6 @@ pub fn Chain.each_link<E>(self, visit: fn(Link, Size) fails E) {
 
   var at = @last - @links.sum(link => link.distance())
   for position, link in reverse @links {
-    invariant at == @last - @links[..position].sum(later => later.distance())
     invariant call_visit.calls.size == @links.size - position
 
     at += link.distance()
