@@ -28,9 +28,10 @@
 - If several chains are longest, the one shown ends at the last event that ends the run, and follows
   the blamed links back.
 - A link's cycles on the chain are charged to the instruction that it comes from.
-- A pair is "independent" if its gain is within a twentieth of the sum of the separate gains,
-  "overlapping" if it's less, and "better together" if it's more. Of such a better pair, one "helps
-  only after" the other if it saves at most a twentieth as much alone as it does afterward.
+- A pair is "no help" if it saves nothing. Otherwise it's "independent" if the sum of the separate
+  gains is off by at most a twentieth of the pair's gain, "overlapping" if the pair saves less, and
+  "better together" if it saves more. Of such a better pair, one "helps only after" the other if it
+  saves at most a twentieth as much alone as it does afterward.
 - `--faster` refuses a latency above the machine's, and a part that's named twice. Halving rounds
   down.
 - A shift uses the lowest six bits of its count, and `shr` fills with zeros. A `jump` is never
@@ -39,5 +40,7 @@
   had printed by then isn't shown.
 - An endless loop would fill the computer's memory with its graph, so a run stops with a fault after
   30 million instructions. `--max-instructions` changes that.
+- A program is refused if it has more than 4,294,967,295 instructions, and a run faults if it goes
+  on past 2^62 cycles. Those are the limits of an address and of the cycle count.
 - A byte program has no checksum, so a changed byte can make another valid program.
 - `assemble` won't write over its own source, and reports only one mistake at a time.
