@@ -1,3 +1,4 @@
+import tasks
 import ./assembler { assemble }
 import ./clocked
 import ./sample_runs { Sample, small_memory, steps_of }
@@ -42,4 +43,12 @@ test "the slowest latencies don't overflow" {
   slowest = Latencies { memory: 65535, cache: 65535, multiply: 65535, branch: 65535 }
   run = emulate(assemble("load r1, r0, 0\nmul r1, r1, r1\nhalt"), small_memory, Shape {}, slowest)
   expect run.cycles == 1 + 3 * 65535
+}
+
+test "an endless loop gets its message in little memory" {
+  program = assemble("again: jump again")
+  limits = Limits { memory_words: 64, max_instructions: 2_000_000 }
+  expect tasks.isolated(limits: tasks.Limits { memory: 4 << 20 }, () => {
+    emulate(program, limits, Shape {}, Latencies {}).cycles
+  }) fails Fault.too_long(2_000_000)
 }
