@@ -45,10 +45,40 @@ test "the slowest latencies don't overflow" {
   expect run.cycles == 1 + 3 * 65535
 }
 
+// Returns the program's fault. The test fails if finding it takes more than half a megabyte.
+fn fault_in_little_memory(program: [Instruction], shape: Shape = Shape {}) -> Fault? {
+  limits = Limits { memory_words: 64, max_instructions: 400_000 }
+  tasks.isolated(limits: tasks.Limits { memory: 1 << 19 }, () => {
+    _ = emulate(program, limits, shape, Latencies {}) catch fault { return fault }
+    none
+  })
+}
+
 test "an endless loop gets its message in little memory" {
-  program = assemble("again: jump again")
-  limits = Limits { memory_words: 64, max_instructions: 2_000_000 }
-  expect tasks.isolated(limits: tasks.Limits { memory: 4 << 20 }, () => {
-    emulate(program, limits, Shape {}, Latencies {}).cycles
-  }) fails Fault.too_long(2_000_000)
+  source = each("again: jump again", "again: print r1\njump again")
+  expect fault_in_little_memory(assemble(source)) == Fault.too_long(400_000)
+}
+
+type Ending = starts_again | runs_off_the_end | leaves_memory
+
+test "a fault takes little memory, however long the run before it" (sample: Sample, end: Ending) {
+  // The sample's loop gets as many passes as fit in 300,000 instructions, and loses its halt.
+  var program = sample.program()
+  _ = program.pop()
+  size = program.size
+  program[2] = Instruction { op: :set, d: 9, number: i32(300_000 / size) }
+
+  expected: Fault = match end {
+    :starts_again => {
+      program.push(Instruction { op: :jump })
+      :too_long(400_000)
+    }
+    :runs_off_the_end => :ran_off_the_end
+    :leaves_memory => {
+      program.push(Instruction { op: :load, number: 64 })
+      :outside_memory(u32(size), 64)
+    }
+  }
+
+  expect fault_in_little_memory(program, sample.shape()) == expected
 }
