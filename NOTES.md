@@ -38,8 +38,8 @@
   mispredicted.
 - Using a word outside memory, or running past the last instruction, is a fault. What the program
   had printed by then isn't shown.
-- An endless loop would fill the computer's memory with its graph, so a run stops with a fault after
-  30 million instructions. `--max-instructions` changes that.
+- A run stops with a fault after 30 million instructions, which `--max-instructions` changes. A
+  program that runs away or faults needs no more memory at a higher limit.
 - A program is refused if it has more than 4,294,967,295 instructions, and a run faults if it goes
   on past 2^62 cycles. Those are the limits of an address and of the cycle count.
 - A byte program has no checksum, so a changed byte can make another valid program.

@@ -5,7 +5,7 @@ import ./processor { Limits, execute }
 fn needs_of(source: Str, shape: Shape = Shape {}) -> List<Needs> {
   program = assemble(source)
   var hazards = Hazards(shape, program.size, 64), found = List<Needs>()
-  _ = execute(program, Limits { memory_words: 64 }, step => {
+  execute(program, Limits { memory_words: 64 }, step => {
     found.push(hazards.admit(found.size, step))
   })
 

@@ -49,16 +49,20 @@ pub fn emulate(program: [Instruction], limits: Limits, shape: Shape, latencies: 
   claim terminates
   claim if succeeds { 0 < result.addresses.size <= limits.max_instructions }
 
+  // Recording a runaway could fill the computer's memory before it reached the limit.
+  processor.check_halts(program, limits)
+
   var hazards = Hazards(shape, program.size, limits.memory_words)
   var pipeline = Pipeline { width: shape.width, window: shape.window, latencies }
-  var addresses = List<u32>()
-  printed = processor.execute(program, limits, step => {
+  var addresses = List<u32>(), printed = List<Int>()
+  processor.execute(program, limits, step => {
     invariant pipeline.number == addresses.size
     invariant hazards.fits(program.size, limits.memory_words) and hazards.precede(addresses.size)
 
     if pipeline.cycles > max_cycles { fail Fault.too_many_cycles }
     pipeline.advance(hazards.admit(addresses.size, step))
     addresses.push(step.address)
+    if step.printed is some(number) { printed.push(number) }
   })
 
   Run {

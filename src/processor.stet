@@ -19,6 +19,7 @@ pub data Step {
   instruction: Instruction,
   word: Size,      // The word of memory that a load or a store used.
   is_taken: Bool,  // Whether a branch or a jump went to its label.
+  printed: Int? = none,
 }
 
 pub type Fault =
@@ -41,14 +42,16 @@ pub Fault is Shown {
   }
 }
 
-// Calls `visit` for each instruction that runs, up to the halt, and returns the printed numbers.
-pub inline fn execute<E>(
-  program: [Instruction],
-  limits: Limits,
-  visit: fn(Step) fails E,
-) -> List<Int> {
+// Fails with the program's fault, if it has one. However long that takes, it keeps nothing but the
+// program's own memory.
+pub fn check_halts(program: [Instruction], limits: Limits) {
+  execute(program, limits, _ => {})
+}
+
+// Calls `visit` for each instruction that runs, up to the halt.
+pub inline fn execute<E>(program: [Instruction], limits: Limits, visit: fn(Step) fails E) {
   var registers = [0; register_count], memory = List.filled(limits.memory_words, 0)
-  var printed = List<Int>(), address: u32 = 0
+  var address: u32 = 0
 
   for _ in 0..limits.max_instructions {
     instruction = program.get(address) else fail Fault.ran_off_the_end
@@ -56,7 +59,7 @@ pub inline fn execute<E>(
     b = registers[instruction.b]
     operand = b +% Int(instruction.number)  // For arithmetic, one of these two is 0.
 
-    var value = 0, word: Size = 0, is_taken = false
+    var value = 0, word: Size = 0, is_taken = false, printed: Int? = none
     match instruction.op {
       :halt => {}
       :set => value = operand
@@ -79,13 +82,13 @@ pub inline fn execute<E>(
       :branch_if_less => is_taken = a < b
       :branch_if_not_less => is_taken = a >= b
       :jump => is_taken = true
-      :print => printed.push(a)
+      :print => printed = a
     }
 
     registers[instruction.d] = value
     registers[0] = 0
-    visit(Step { address, instruction, word, is_taken })
-    if instruction.op is :halt { return printed }
+    visit(Step { address, instruction, word, is_taken, printed })
+    if instruction.op is :halt { return }
     address = if is_taken { u32(instruction.number) } else { address + 1 }
   }
 

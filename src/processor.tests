@@ -1,10 +1,13 @@
 import ./assembler { assemble }
-import ./sample_runs { Sample, small_memory }
+import ./pipeline
+import ./sample_runs { Sample, small_memory, steps_of }
 
 const small = Limits { memory_words: 8, max_instructions: 100 }
 
 fn printed_by(source: Str) -> List<Int> {
-  execute(assemble(source), small, _ => {})
+  var printed = List<Int?>()
+  execute(assemble(source), small, step => printed.push(step.printed))
+  printed.filter_map(number => number)
 }
 
 // Tries an operation with a register as its second operand, and then with a number.
@@ -88,26 +91,26 @@ test "each fault is explained" {
     == "the program hadn't halted after 1 instruction (see --max-instructions)"
 }
 
-// A plain version of the table in README.md, for programs that halt. It returns the steps and the
-// printed numbers. The clocked machine is given the real steps, so this is what checks those.
-fn interpret(program: [Instruction]) -> (List<Step>, List<Int>) {
+// A plain version of the table in README.md, for programs that halt. The clocked machine is given
+// the real steps, so this is what checks those.
+fn interpret(program: [Instruction]) -> List<Step> {
   var registers = Map<u8, Int>(), memory = Map<Int, Int>()
-  var steps = List<Step>(), printed = List<Int>(), address = 0
+  var steps = List<Step>(), address = 0
   loop {
     instruction = program[address]
     (name, number) = (instruction.op.mnemonic, Int(instruction.number))
     (a, b) = (registers.get(instruction.a) else 0, registers.get(instruction.b) else 0)
     word = if name is "load" | "store" { a + number } else { 0 }
     is_taken = goes_to_label(name, a, b)
-    steps.push(Step { address: u32(address), instruction, word, is_taken })
+    printed: Int? = if name == "print" { a } else { none }
+    steps.push(Step { address: u32(address), instruction, word, is_taken, printed })
 
     match name {
-      "halt" => return (steps, printed)
+      "halt" => return steps
       "set" => registers[instruction.d] = number
       "load" => registers[instruction.d] = memory.get(word) else 0
       "store" => memory[word] = b
-      "print" => printed.push(a)
-      "beq" | "bne" | "blt" | "bge" | "jump" => {}
+      "print" | "beq" | "bne" | "blt" | "bge" | "jump" => {}
       else =>
         registers[instruction.d] = arithmetic(name, a, if instruction.b == 0 { number } else { b })
     }
@@ -149,7 +152,8 @@ test "a program does what a plain interpreter does" (sample: Sample) {
   _ = program.pop()
   program.append(assemble("print r1\nprint r2\nprint r3\nhalt"))
 
-  var steps = List<Step>()
-  printed = execute(program, small_memory, step => steps.push(step))
-  expect (steps, printed) == interpret(program)
+  steps = interpret(program)
+  expect steps_of(program) == steps
+  expect pipeline.emulate(program, small_memory, sample.shape(), sample.latencies()).printed
+    == steps.filter_map(step => step.printed)
 }

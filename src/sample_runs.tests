@@ -76,7 +76,7 @@ pub fn Sample.run(self) -> Run {
 
 pub fn steps_of(program: [Instruction]) -> List<Step> {
   var steps = List<Step>()
-  _ = processor.execute(program, small_memory, step => steps.push(step))
+  processor.execute(program, small_memory, step => steps.push(step))
   steps
 }
 
