@@ -53,3 +53,8 @@ test "each mistake is explained" {
   expect complaint("set r1, 2147483648")
     == "line 1: '2147483648' isn't a number from -2147483648 to 2147483647"
 }
+
+test "a comment ends at a lone carriage return" {
+  expect assemble("set r1, 7 ; seven\radd r1, r1, 1\nhalt")
+    == assemble("set r1, 7\nadd r1, r1, 1\nhalt")
+}
