@@ -58,3 +58,27 @@ test "a comment ends at a lone carriage return" {
   expect assemble("set r1, 7 ; seven\radd r1, r1, 1\nhalt")
     == assemble("set r1, 7\nadd r1, r1, 1\nhalt")
 }
+
+type LineEnding = lf | cr_lf | cr
+type Comment = Text where not it.has('\n') and not it.has('\r')
+type Written { number: i32, comment: Comment?, ending: LineEnding, has_blank_line: Bool }
+
+test "each line counts once, whatever its comment and its ending" (lines: List<Written>) {
+  var source = "", line_count = 0
+  for line in lines {
+    ending = match line.ending {
+      :lf => "\n"
+      :cr_lf => "\r\n"
+      :cr => "\r"
+    }
+
+    source.add("set r1, {line.number}")
+    if line.comment is some(comment) { source.add(";{comment}") }
+    copies = if line.has_blank_line { 2 } else { 1 }
+    source.add(ending.repeat(copies))
+    line_count += copies
+  }
+
+  expect assemble(source) == lines.map(line => Instruction { op: :set, d: 1, number: line.number })
+  expect complaint(source + "stop") == "line {line_count + 1}: there's no operation 'stop'"
+}
