@@ -43,4 +43,5 @@
 - A program is refused if it has more than 4,294,967,295 instructions, and a run faults if it goes
   on past 2^62 cycles. Those are the limits of an address and of the cycle count.
 - A byte program has no checksum, so a changed byte can make another valid program.
+- A source file is UTF-8, and each of its lines ends with LF, CR LF or CR.
 - `assemble` won't write over its own source, and reports only one mistake at a time.

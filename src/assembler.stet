@@ -43,8 +43,11 @@ type Statement { mnemonic: Str, rest: Str }
 pub fn assemble(source: Str) -> List<Instruction> fails Mistake {
   claim never panics
 
+  // `lines` doesn't end a line at a lone CR, so a comment there would swallow the next line.
+  normalized = source.replace("\r\n", "\n").replace("\r", "\n")
+
   var labels = Map<Text, Size>(), statements = List<(Int, Statement)>()
-  for index, line in source.lines() {
+  for index, line in normalized.lines() {
     line_number = index + 1
     (label, text) = split_line(line)
     if label is some(name) {
