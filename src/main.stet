@@ -52,6 +52,11 @@ fn RunOptions.improvements(self, base: Latencies) -> List<Improvement> {
     none_is_slower(base, result) and names_each_part_once(result)
   }
 
+  // What's asked for is what's tried, and nothing is refused for any other reason.
+  spec asked = @faster.map(((part, latency)) => Improvement { part, latency })
+  claim succeeds == (none_is_slower(base, asked) and names_each_part_once(asked))
+  claim if succeeds and not asked.is_empty() { result == asked }
+
   if @faster.is_empty() { return gains.halved(base) }
   requested = @faster.map(((part, latency)) => Improvement { part, latency })
   gains.check_requests(base, requested)

@@ -97,6 +97,13 @@ test "run halves every latency, unless it's told what to try" with scenarios {
   })
 }
 
+test "asking for all four halves gives the default report" with scenarios {
+  with_sample(() => {
+    halves = "--faster memory=50 --faster multiply=5 --faster cache=2 --faster branch=6"
+    expect run_command("run sample.bin {halves}") == run_command("run sample.bin")
+  })
+}
+
 test "run names the improvement that uncovers the other" with scenarios {
   with_sample(() => {
     write_file("both.s", "load r1, r0, 0\nmul r2, r0, 3\nhalt")
