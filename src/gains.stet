@@ -146,6 +146,11 @@ pub fn interaction(first: Int, second: Int, both: Int) -> Interaction {
       and (result is :overlapping) == (20 * extra < -both)
   }
 
+  claim if are_gains and result is not (:only_together | :independent | :overlapping) {
+    (result is :first_uncovers_second) == (20 * second <= both - first)
+      and (result is :second_uncovers_first) == (20 * first <= both - second)
+  }
+
   // Nobody is told to buy both unless together they save more than the two do apart,
   claim if are_gains and result is not (:independent | :overlapping) { extra > 0 }
 
