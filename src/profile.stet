@@ -35,6 +35,14 @@ pub data Profile {
   sites: List<Site>,
 }
 
+// Whether delaying one of the executions at this address would lengthen the run.
+pub spec fn can_lengthen(run: Run, address: Int, delay: Int) -> Bool {
+  any number, ran in run.addresses {
+    ran == address
+      and not is_free(run.graph, run.latencies.costs(), Stage.execution.event_of(number), delay)
+  }
+}
+
 pub fn Profile.new(run: Run) -> Profile {
   // The chain's cycles add up to the run's, both by cause and by address.
   claim result.chain.sum(tally => tally.cycles) == run.cycles
@@ -46,6 +54,13 @@ pub fn Profile.new(run: Run) -> Profile {
       if delay <= result.sites[address].least_slack {
         is_free(run.graph, run.latencies.costs(), Stage.execution.event_of(number), delay)
       }
+    }
+  }
+
+  // No greater number would do.
+  claim every address, site in result.sites {
+    every delay: Size {
+      if delay > site.least_slack { can_lengthen(run, address, delay) }
     }
   }
 
@@ -72,6 +87,8 @@ fn Profile.add_chain(edit self, run: Run, schedule: Schedule) {
 }
 
 fn Profile.add_instructions(edit self, run: Run, schedule: Schedule) {
+  proved require schedule.events == run.graph and schedule.costs == run.latencies.costs()
+  proved require every site in @sites { site.least_slack == Int.max_value() }
   claim @chain == old @chain
   claim @sites.sum(site => site.chain_cycles) == (old @sites).sum(site => site.chain_cycles)
   claim every number, address in run.addresses {
@@ -82,8 +99,20 @@ fn Profile.add_instructions(edit self, run: Run, schedule: Schedule) {
     }
   }
 
+  claim every address, site in @sites {
+    every delay: Size {
+      if delay > site.least_slack { can_lengthen(run, address, delay) }
+    }
+  }
+
   slacks = slack.slacks(schedule)
   for number, address in run.addresses {
+    invariant every place, site in @sites {
+      every delay: Size {
+        if delay > site.least_slack { can_lengthen(run, place, delay) }
+      }
+    }
+
     spare = slacks[Stage.execution.event_of(number)]
     edit site = @sites[address]
     site.runs += 1
