@@ -27,3 +27,46 @@ test "every cycle of the run is charged to one cause and one address" (sample: S
   expect profile.sites.sum(site => site.runs) == run.addresses.size
   expect profile.sites.sum(site => site.waited.sum()) == profile.waits.sum(tally => tally.cycles)
 }
+
+fn tally_of(cycles: [Int]) -> Tally { Tally { count: cycles.size, cycles: cycles.sum() } }
+
+fn waits_of(schedule: Schedule, numbers: [Size]) -> List<Wait> {
+  numbers.filter_map(number => waits.before_fetch(schedule, number))
+    + numbers.filter_map(number => waits.before_execution(schedule, number))
+}
+
+test "each total is the sum of its own rows, at any latencies" (sample: Sample, speeds: Latencies) {
+  run = pipeline.emulate(sample.program(), small_memory, sample.shape(), speeds)
+  profile = Profile(run)
+  schedule = run.schedule()
+  slacks = slack.slacks(schedule)
+  numbers = List.filled_by(run.addresses.size, number => Size(number))
+
+  // Each of the chain's links, as its cause, its cycles and the address that it comes from.
+  var links = List<(Cause, Int, u32)>()
+  schedule.critical_chain().each_link((link, event) => {
+    cause = Cause.of(link)
+    links.push((cause, Int(speeds.cycles(cause)), run.addresses[(event - link.distance()) / 3]))
+  })
+
+  all_waits = waits_of(schedule, numbers)
+  for cause in Cause.all {
+    expect profile.chain[cause.kind()]
+      == tally_of(links.filter(link => link.0 == cause).map(link => link.1))
+    expect profile.waits[cause.kind()]
+      == tally_of(all_waits.filter(wait => wait.cause == cause).map(wait => wait.cycles))
+  }
+
+  for address, site in profile.sites {
+    own = numbers.filter(number => run.addresses[number] == address)
+    expect site.runs == own.size
+    expect site.total_slack == own.sum(number => slacks[3 * number + 1])
+    expect site.chain_cycles == links.filter(link => link.2 == address).sum(link => link.1)
+
+    own_waits = waits_of(schedule, own)
+    for cause in Cause.all {
+      expect site.waited[cause.kind()]
+        == own_waits.filter(wait => wait.cause == cause).sum(wait => wait.cycles)
+    }
+  }
+}
