@@ -23,7 +23,8 @@
 ## Other rules
 - An instruction's slack is that of its execution: it could start, or finish, that much later.
 - A whole wait is blamed on the link that ended it. In a tie, ordinary fetching and decoding come
-  before a stall, and a needed result comes before a busy unit.
+  before a stall. For a fetch, a full window comes before a mispredicted branch. For an execution,
+  an operand comes first, then a stored value, and then a busy unit or a line being filled.
 - A fetch's wait is counted from the previous fetch, and an execution's from the end of decoding.
 - If several chains are longest, the one shown ends at the last event that ends the run, and follows
   the blamed links back.

@@ -55,11 +55,17 @@ test "a needed result is blamed before the unit that made it" {
     == :operand
 }
 
+test "an operand is blamed before a stored value that comes in the same cycle" {
+  expect last_waits("store r0, r0, 0\nload r1, r0, 8\nload r2, r1, 0").1
+    == Wait { cause: :operand, cycles: 104, blocker: 1 }
+}
+
 // In a tie, the cause with the lowest rank is blamed.
 fn rank(cause: Cause) -> Int {
   match cause {
-    :window | :mispredict | :operand | :stored_value => 1
-    :multiplier | :memory_slot | :line_fill => 2
+    :window | :operand => 1
+    :mispredict | :stored_value => 2
+    :multiplier | :memory_slot | :line_fill => 3
     else => 0
   }
 }
