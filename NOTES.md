@@ -3,11 +3,21 @@
 ## Open questions
 - SPEC.md leaves the processor to us. This one hands out its multipliers and memory slots, and
   updates its cache and branch predictor, in program order. So the graph's shape doesn't depend on
-  any latency, and a predicted gain is exact. Would the owner rather have a first-come, first-served
+  any latency, and a predicted gain is exact. But an instruction can wait for a "busy" unit that's
+  only reserved. After `load r1, r0, 0` and `mul r2, r1, 7`, an unrelated `mul` waits 114 cycles for
+  a multiplier that's idle for 104 of them. Would the owner rather have a first-come, first-served
   machine, whose predictions would only be estimates?
 - SPEC.md doesn't say when a pair helps "only together". A run's first and last few instructions
   nearly always give each improvement a few cycles, so we don't ask for exactly zero: neither may
-  save more than a twentieth of what the pair saves.
+  save more than a twentieth of what the pair saves. The run's length doesn't count, so a pair that
+  saves 2 cycles in a million can be marked HELP ONLY TOGETHER. Should a verdict need a least gain?
+- A program that halts within a raised `--max-instructions` needs about 75 bytes for each
+  instruction, and the system may kill the tool without a message if they aren't there. Should it
+  refuse such a run first? That needs a limit on memory, which SPEC.md doesn't give.
+- A byte program has no checksum, so a changed byte can make another valid program, which gets a
+  report with no warning. Should it have one? That would change the format.
+- What a program had printed before a fault isn't shown, though it could help to find the mistake.
+  Should it be?
 
 ## Rules that must always hold
 1. The critical chain is exactly as long as the emulated run, and no chain is longer.
@@ -37,12 +47,10 @@
   down.
 - A shift uses the lowest six bits of its count, and `shr` fills with zeros. A `jump` is never
   mispredicted.
-- Using a word outside memory, or running past the last instruction, is a fault. What the program
-  had printed by then isn't shown.
+- Using a word outside memory, or running past the last instruction, is a fault.
 - A run stops with a fault after 30 million instructions, which `--max-instructions` changes. A
   program that runs away or faults needs no more memory at a higher limit.
 - A program is refused if it has more than 4,294,967,295 instructions, and a run faults if it goes
   on past 2^62 cycles. Those are the limits of an address and of the cycle count.
-- A byte program has no checksum, so a changed byte can make another valid program.
 - A source file is UTF-8, and each of its lines ends with LF, CR LF or CR.
 - `assemble` won't write over its own source, and reports only one mistake at a time.
