@@ -136,7 +136,7 @@ fn Pipeline.advance(edit self, needs: Needs) {
   spec costs = @latencies.costs()
   proof graph.later_events_change_nothing(before, @graph, costs, before.size)
   prove time_of(@graph, costs, before.size) == fetch
-  prove time_of(@graph, costs, before.size + 1) == start
+  prove time_of(@graph, costs, before.size + 1) == start       // This one waits for the fetch.
   prove time_of(@graph, costs, before.size + 2) == completion  // This one may end the run.
 
   @fetched[@number % max_window] = fetch

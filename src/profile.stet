@@ -107,12 +107,6 @@ fn Profile.add_instructions(edit self, run: Run, schedule: Schedule) {
 
   slacks = slack.slacks(schedule)
   for number, address in run.addresses {
-    invariant every place, site in @sites {
-      every delay: Size {
-        if delay > site.least_slack { can_lengthen(run, place, delay) }
-      }
-    }
-
     spare = slacks[Stage.execution.event_of(number)]
     edit site = @sites[address]
     site.runs += 1
