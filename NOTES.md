@@ -1,23 +1,7 @@
 # Notes
 
 ## Open questions
-- SPEC.md leaves the processor to us. This one hands out its multipliers and memory slots, and
-  updates its cache and branch predictor, in program order. So the graph's shape doesn't depend on
-  any latency, and a predicted gain is exact. But an instruction can wait for a "busy" unit that's
-  only reserved. After `load r1, r0, 0` and `mul r2, r1, 7`, an unrelated `mul` waits 114 cycles for
-  a multiplier that's idle for 104 of them. Would the owner rather have a first-come, first-served
-  machine, whose predictions would only be estimates?
-- SPEC.md doesn't say when a pair helps "only together". A run's first and last few instructions
-  nearly always give each improvement a few cycles, so we don't ask for exactly zero: neither may
-  save more than a twentieth of what the pair saves. The run's length doesn't count, so a pair that
-  saves 2 cycles in a million can be marked HELP ONLY TOGETHER. Should a verdict need a least gain?
-- A program that halts within a raised `--max-instructions` needs about 75 bytes for each
-  instruction, and the system may kill the tool without a message if they aren't there. Should it
-  refuse such a run first? That needs a limit on memory, which SPEC.md doesn't give.
-- A byte program has no checksum, so a changed byte can make another valid program, which gets a
-  report with no warning. Should it have one? That would change the format.
-- What a program had printed before a fault isn't shown, though it could help to find the mistake.
-  Should it be?
+None.
 
 ## Rules that must always hold
 1. The critical chain is exactly as long as the emulated run, and no chain is longer.
@@ -29,6 +13,8 @@
    loss.
 6. An invalid or runaway program gets a message that says what's wrong, and never a crash or a
    report.
+7. A pair is "too little to matter" exactly when it saves more than nothing and less than a
+   hundredth of the run. That compares exact cycles, with the run's before any improvement.
 
 ## Other rules
 - An instruction's slack is that of its execution: it could start, or finish, that much later.
@@ -39,18 +25,22 @@
 - If several chains are longest, the one shown ends at the last event that ends the run, and follows
   the blamed links back.
 - A link's cycles on the chain are charged to the instruction that it comes from.
-- A pair is "no help" if it saves nothing. Otherwise it's "independent" if the sum of the separate
-  gains is off by at most a twentieth of the pair's gain, "overlapping" if the pair saves less, and
-  "better together" if it saves more. Of such a better pair, one "helps only after" the other if it
-  saves at most a twentieth as much alone as it does afterward.
+- A pair is "no help" if it saves nothing. One that saves at least a hundredth of the run helps
+  "only together" if neither part alone saves more than a twentieth of what the pair does. Otherwise
+  it's "independent" if the sum of the separate gains is off by at most a twentieth of the pair's
+  gain, "overlapping" if the pair saves less, and "better together" if it saves more. Of such a
+  better pair, one "helps only after" the other if it saves at most a twentieth as much alone as it
+  does afterward.
 - `--faster` refuses a latency above the machine's, and a part that's named twice. Halving rounds
   down.
 - A shift uses the lowest six bits of its count, and `shr` fills with zeros. A `jump` is never
   mispredicted.
 - Using a word outside memory, or running past the last instruction, is a fault.
+- A run that faults shows its message alone, without what it had printed.
 - A run stops with a fault after 30 million instructions, which `--max-instructions` changes. A
   program that runs away or faults needs no more memory at a higher limit.
 - A program is refused if it has more than 4,294,967,295 instructions, and a run faults if it goes
   on past 2^62 cycles. Those are the limits of an address and of the cycle count.
+- A byte program has no checksum, so a changed byte that leaves it valid gets no warning.
 - A source file is UTF-8, and each of its lines ends with LF, CR LF or CR.
 - `assemble` won't write over its own source, and reports only one mistake at a time.
