@@ -126,6 +126,7 @@ proof fn shorter_links_never_lose(events: [Event], short: Costs, long: Costs, co
 
 pub type Interaction =
   | no_help
+  | too_little
   | only_together
   | first_uncovers_second  // The second only helps once the first has been made.
   | second_uncovers_first
@@ -133,12 +134,14 @@ pub type Interaction =
   | independent
   | overlapping
 
-// Compares what two improvements save alone with what they save together. The start and end of a
-// run give nearly any improvement a few cycles, so a twentieth of the pair's gain counts as
-// nothing.
-pub fn interaction(first: Int, second: Int, both: Int) -> Interaction {
+// Compares what two improvements save alone with what they save together, in a run that takes
+// `cycles` without either. The start and end of a run give nearly any improvement a few cycles, so
+// a twentieth of the pair's gain counts as nothing.
+pub fn interaction(first: Int, second: Int, both: Int, cycles: Int) -> Interaction {
   // The rules in NOTES.md, with no rounding.
-  spec are_gains = first >= 0 and second >= 0 and both > 0
+  claim (result is :too_little) == (both > 0 and 100 * both < cycles)
+
+  spec are_gains = first >= 0 and second >= 0 and both > 0 and 100 * both >= cycles
   spec extra = both - first - second
   claim if are_gains {
     (result is :only_together) == (20 * first <= both and 20 * second <= both)
@@ -158,6 +161,8 @@ pub fn interaction(first: Int, second: Int, both: Int) -> Interaction {
   claim (result is :no_help) == (both == 0)
 
   if both == 0 { return :no_help }
+  if 0 < both < cycles.ceil_div(100) { return :too_little }
+
   negligible = both / 20
   surplus = both - first - second
 

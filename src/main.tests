@@ -260,6 +260,25 @@ test "each command's whole text, for a loop with every kind of wait" with scenar
   })
 }
 
+const small: [u8] = embed "golden/small.s"
+const small_hundredth: [u8] = embed "golden/small.hundredth.txt"
+const small_trifle: [u8] = embed "golden/small.trifle.txt"
+const small_halved: [u8] = embed "golden/small.halved.txt"
+
+test "2 cycles of 201 are too little to matter, and 2 of 200 aren't" with scenarios {
+  with_sample(() => {
+    write_file("small.s", small)
+    expect run_command("assemble small.s -o small.bin") == CommandResult {}
+    for (options, text) in [
+      ("--multiply 104 --faster memory=98 --faster multiply=102", small_hundredth),
+      ("--cache 5 --multiply 105 --faster memory=98 --faster multiply=103", small_trifle),
+      ("--memory 1200 --cache 0", small_halved),
+    ] {
+      expect run_command("run small.bin {options}") == CommandResult { stdout: text.utf8_lossy() }
+    }
+  })
+}
+
 test "the defaults are the ones in README.md and NOTES.md" {
   expect Shape {}
     == Shape { width: 4, window: 64, multipliers: 1, memory_slots: 4, cache_lines: 512 }

@@ -103,11 +103,14 @@ pub fn describe_gains(run: Run, improvements: [Improvement]) -> Text {
 
   // Each gain that's shown is measured on this run's own graph, and none is a loss.
   claim before gains_section(_, found) { are_measured(run, found) }
-  claim before pairs_section(found) { are_measured(run, found) }
+  claim before pairs_section(found, _) { are_measured(run, found) }
+
+  // A pair's gain is weighed against the run as it was, before any improvement.
+  claim before gains.interaction(_, _, _, cycles) { cycles == run.cycles }
 
   found = gains.predict(run.graph, run.latencies, gains.combinations(improvements))
   if improvements.size < 2 { return gains_section(run, found) }
-  gains_section(run, found) + "\n" + pairs_section(found)
+  gains_section(run, found) + "\n" + pairs_section(found, run.cycles)
 }
 
 fn gains_section(run: Run, found: [Gain]) -> Text {
@@ -132,9 +135,9 @@ fn gains_section(run: Run, found: [Gain]) -> Text {
   )
 }
 
-fn pairs_section(found: [Gain]) -> Text {
+fn pairs_section(found: [Gain], run_cycles: Int) -> Text {
   // A verdict is on a pair's own measured gain, beside what each of the two was measured to save.
-  claim before gains.interaction(first_saves, second_saves, both) {
+  claim before gains.interaction(first_saves, second_saves, both, _) {
     any pair in found {
       pair.improvements.size == 2
         and pair.saved == both
@@ -151,8 +154,9 @@ fn pairs_section(found: [Gain]) -> Text {
   for gain in found {
     [first, second] = gain.improvements[..] else continue
     (first_saves, second_saves) = (saved_alone(found, first), saved_alone(found, second))
-    verdict = match gains.interaction(first_saves, second_saves, gain.saved) {
+    verdict = match gains.interaction(first_saves, second_saves, gain.saved, run_cycles) {
       :no_help => "no help"
+      :too_little => "too little to matter"
       :only_together => "HELP ONLY TOGETHER"
       :first_uncovers_second => "{second.part.name} helps only after {first.part.name}"
       :second_uncovers_first => "{first.part.name} helps only after {second.part.name}"

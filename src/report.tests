@@ -1,7 +1,7 @@
 import ./code
 import ./machine { Latencies, Shape }
 import ./processor { Limits }
-import ./sample_runs { Sample }
+import ./sample_runs { Sample, small_memory }
 
 fn explain(run: Run) {
   expect describe_run(run).contains("The critical chain has {run.cycles.with_commas()} cycles")
@@ -9,6 +9,18 @@ fn explain(run: Run) {
 }
 
 test "any run can be reported" (sample: Sample) { explain(sample.run()) }
+
+test "the pairs that are shown as trifles are those that save under a hundredth" (sample: Sample) {
+  // Slow memory makes the run long, so that the other parts' gains fall on both sides of the line.
+  latencies = Latencies { ..sample.latencies(), memory: u16(50 * sample.speeds[0]) }
+  run = pipeline.emulate(sample.program(), small_memory, sample.shape(), latencies)
+  rows = describe_gains(run, gains.halved(latencies)).lines().last_items(6).map(line => "{line}")
+  for line in rows {
+    both = line.words().get(5)?.replace(",", "").to_int() else panic("a pair's row has its gain")
+    expect line.ends_with("  too little to matter") == (0 < 100 * both < run.cycles)
+    expect line.ends_with("  no help") == (both == 0)
+  }
+}
 
 test "the shortest run can be reported" {
   run = pipeline.emulate([code.Instruction { op: :halt }], Limits {}, Shape {}, Latencies {})
