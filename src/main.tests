@@ -279,6 +279,57 @@ test "2 cycles of 201 are too little to matter, and 2 of 200 aren't" with scenar
   })
 }
 
+const wide: [u8] = embed "golden/wide.s"
+
+fn expect_wide_trace(options: Str, rows: Str) {
+  with_sample(() => {
+    write_file("wide.s", wide)
+    expect run_command("assemble wide.s -o wide.bin") == CommandResult {}
+    expect run_command("trace wide.bin {options}") == printout(rows)
+  })
+}
+
+test "a load waits for a store to a distant word" with scenarios {
+  expect_wide_trace(
+    "--from 0 --count 4",
+    """
+       #  address  instruction          fetch  start   done  slack  held up by
+       0        0  load r1, r0, 65536       0      1    105      1  its own cache miss
+       1        1  mul r2, r1, 3            0    105    115    399  operand (#0) for 104
+       2        2  store r2, r0, 65536      0    115    119    399  operand (#1) for 114
+       3        3  load r3, r0, 65536       0    119    123    399  stored value (#2) for 118
+      The run goes on to #56. For more, use --from 4.
+      """,
+  )
+}
+
+test "a cache of 2,048 lines keeps two that are 1,024 apart" with scenarios {
+  expect_wide_trace(
+    "--cache-lines 2048 --from 4 --count 3",
+    """
+       #  address  instruction          fetch  start   done  slack  held up by
+       4        4  load r4, r0, 8           1      2    106      0  fetch width (#0) for 1, its own cache miss
+       5        5  load r4, r0, 8200        1      2    106      0  its own cache miss
+       6        6  load r4, r0, 8           1    106    110    412  line being filled (#4) for 104
+      The run goes on to #56. For more, use --from 7.
+      """,
+  )
+}
+
+test "with 17 memory slots, the 18th miss waits for the first" with scenarios {
+  expect_wide_trace(
+    "--memory-slots 17 --from 47 --count 4",
+    """
+       #  address  instruction          fetch  start   done  slack  held up by
+      47        8  load r6, r5, 16         26    105    209      1  fetch width (#43) for 1, busy memory (#0) for 78, its own cache miss
+      48        9  sub r5, r5, 8           26     30     31     74  operand (#45) for 3
+      49       10  bne r5, r0, 8           26     31     32    178  operand (#48) for 4
+      50        8  load r6, r5, 16         26    106    210      0  busy memory (#4) for 79, its own cache miss
+      The run goes on to #56. For more, use --from 51.
+      """,
+  )
+}
+
 test "the defaults are the ones in README.md and NOTES.md" {
   expect Shape {}
     == Shape { width: 4, window: 64, multipliers: 1, memory_slots: 4, cache_lines: 512 }

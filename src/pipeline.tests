@@ -16,9 +16,14 @@ test "a run, worked by hand" {
   expect run.cycles == 125 and run.addresses == [0, 1, 2, 3, 4]
 }
 
-fn check_against_clock(program: [Instruction], shape: Shape, latencies: Latencies) {
-  run = emulate(program, small_memory, shape, latencies)
-  expected = clocked.event_times(steps_of(program), shape, latencies)
+fn check_against_clock(
+  program: [Instruction],
+  shape: Shape,
+  latencies: Latencies,
+  limits: Limits = small_memory,
+) {
+  run = emulate(program, limits, shape, latencies)
+  expected = clocked.event_times(steps_of(program, limits), shape, latencies)
   expect graph.earliest_times(run.graph, latencies.costs()) == expected
   expect run.cycles == expected.max()
 }
@@ -37,6 +42,36 @@ test "the widest windows fill up, and their oldest instructions still count" {
   shape = Shape { width: each(7, max_window), window: each(max_window - 1, max_window) }
   source = "load r1, r0, 0\n" + "set r2, 1\n".repeat(gap) + "add r1, r1, 1\nhalt"
   check_against_clock(assemble(source), shape, Latencies { memory: 200 })
+}
+
+type ManyLines = Int where 1 <= it <= 1 << 14
+
+test "a large cache and memory agree with a clocked machine" (cache_lines: ManyLines) {
+  // Each word is a power of two from word 0, or at the end of the cache or just past it.
+  cache_words = 8 * cache_lines
+  words = List.filled_by(18, bit => 1 << bit) + [cache_words - 1, cache_words]
+
+  // The multiplication makes the store late, so that it shows which loads wait for it.
+  var source = ""
+  for word in words {
+    source += "mul r1, r1, 3\nstore r1, r0, {word}\nload r2, r0, 0\nload r1, r0, {word}\n"
+  }
+
+  limits = Limits { memory_words: (1 << 17) + 1 }
+  latencies = Latencies { memory: 5 }
+  check_against_clock(assemble(source + "halt"), Shape { cache_lines }, latencies, limits)
+}
+
+test "many multipliers and memory slots agree with a clocked machine" {
+  units = each(17, 100, max_window - 1, max_window)
+  widest = Shape { width: max_window, window: max_window, cache_lines: 1 }
+  (shape, two_jobs) = each(
+    (Shape { ..widest, multipliers: units }, "mul r1, r0, 3\nmul r1, r0, 5\n"),
+    (Shape { ..widest, memory_slots: units }, "load r1, r0, 0\nload r1, r0, 8\n"),
+  )
+
+  // Each unit is used twice, and the first is used once more.
+  check_against_clock(assemble(two_jobs.repeat(units + 1) + "halt"), shape, Latencies { memory: 5 })
 }
 
 test "the slowest latencies don't overflow" {

@@ -74,9 +74,9 @@ pub fn Sample.run(self) -> Run {
   pipeline.emulate(@program(), small_memory, @shape(), @latencies())
 }
 
-pub fn steps_of(program: [Instruction]) -> List<Step> {
+pub fn steps_of(program: [Instruction], limits: Limits = small_memory) -> List<Step> {
   var steps = List<Step>()
-  processor.execute(program, small_memory, step => steps.push(step))
+  processor.execute(program, limits, step => steps.push(step))
   steps
 }
 
