@@ -3,6 +3,8 @@
 //
 // Everything here is decided in program order, and nothing here knows the time. That's why a graph
 // that was recorded with one set of latencies is exact for any other.
+part proofs/hazards
+
 import ./code { register_count }
 import ./machine { Cause, Count, Shape, max_window, words_per_line }
 import ./processor { Step }
