@@ -6,7 +6,7 @@
 part proofs/hazards
 
 import ./code { register_count }
-import ./machine { Cause, Count, Shape, max_window, words_per_line }
+import ./machine { CacheLines, Cause, Count, Shape, max_window, words_per_line }
 import ./processor { Step }
 
 // Instructions are numbered from 0 in the order that they run. This stands for none of them, and is

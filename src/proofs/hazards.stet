@@ -1,4 +1,4 @@
-// Why memory works as README.md says, at every size that the options allow.
+// Why memory and the cache work as README.md says, at every size that the options allow.
 //
 // The spec functions here keep no tables. Each looks back over the steps before `number`.
 part of hazards
@@ -13,12 +13,17 @@ pub fn needs_of_run(
 ) -> List<Needs> {
   claim result.size == steps.size
   claim every number, needs in result { needs.follow_stores(steps, number) }
+  claim every number, needs in result { needs.follow_cache(steps, number, shape.cache_lines) }
 
   var hazards = Hazards(shape, program_size, memory_words), found = List<Needs>()
   for number, step in steps {
     invariant found.size == number and hazards.fits(program_size, memory_words)
     invariant hazards.knows_stores(steps, number)
     invariant every earlier, needs in found { needs.follow_stores(steps, earlier) }
+    invariant hazards.knows_cache(steps, number, shape.cache_lines)
+    invariant every earlier, needs in found {
+      needs.follow_cache(steps, earlier, shape.cache_lines)
+    }
 
     found.push(hazards.admit(number, step))
   }
@@ -43,4 +48,55 @@ spec fn last_store(steps: [Step], number: Int, word: Int) -> Int {
 
 spec fn Hazards.knows_stores(self, steps: [Step], number: Int) -> Bool {
   every word, writer in @word_writers { writer == last_store(steps, number, word) }
+}
+
+// A load or a store hits exactly when its line was the last one used at its place in the cache, and
+// then it waits for the miss that filled that place.
+spec fn Needs.follow_cache(self, steps: [Step], number: Int, lines: CacheLines) -> Bool {
+  0 <= number < steps.size
+    and @work == work_of(steps, number, lines)
+    and if @work is :cache_hit {
+      @dependencies[2].cause is :line_fill
+        and @dependencies[2].number
+          == last_miss(steps, number, lines, line_of(steps[number]) % lines)
+    }
+}
+
+spec fn line_of(step: Step) -> Int { step.word / 8 }
+
+spec fn work_of(steps: [Step], number: Int, lines: CacheLines) -> Cause {
+  step = steps.get(number) else return :simple
+  line = line_of(step)
+  match step.instruction.op {
+    :load | :store if last_line(steps, number, lines, line % lines) == line => :cache_hit
+    :load | :store => :cache_miss
+    :multiply => :multiply
+    else => :simple
+  }
+}
+
+// It's -1 if nothing has used the place.
+spec fn last_line(steps: [Step], number: Int, lines: CacheLines, place: Int) -> Int {
+  step = steps.get(number - 1) else return -1
+  if step.instruction.op is :load | :store and line_of(step) % lines == place {
+    return line_of(step)
+  }
+
+  last_line(steps, number - 1, lines, place)
+}
+
+spec fn last_miss(steps: [Step], number: Int, lines: CacheLines, place: Int) -> Int {
+  step = steps.get(number - 1) else return nobody
+  if work_of(steps, number - 1, lines) is :cache_miss and line_of(step) % lines == place {
+    return number - 1
+  }
+
+  last_miss(steps, number - 1, lines, place)
+}
+
+spec fn Hazards.knows_cache(self, steps: [Step], number: Int, lines: CacheLines) -> Bool {
+  @cache.size == lines and every place, entry in @cache {
+    entry.line == last_line(steps, number, lines, place)
+      and entry.filled_by == last_miss(steps, number, lines, place)
+  }
 }
