@@ -44,6 +44,9 @@ pub fn emulate(program: [Instruction], limits: Limits, shape: Shape, latencies: 
   proved require is_valid_program(program)
   claim if succeeds { result.latencies == latencies }
 
+  // Dependencies are found for the machine that was asked for. proofs/hazards.stet has their rules.
+  claim before Hazards.new(modeled, _, words) { modeled == shape and words == limits.memory_words }
+
   // Whatever the program does, it halts within the limit or gets a fault.
   claim never panics
   claim terminates

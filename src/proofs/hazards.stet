@@ -1,4 +1,4 @@
-// Why memory and the cache work as README.md says, at every size that the options allow.
+// Why memory, the cache and the units work as README.md says, at every size that the options allow.
 //
 // The spec functions here keep no tables. Each looks back over the steps before `number`.
 part of hazards
@@ -14,6 +14,7 @@ pub fn needs_of_run(
   claim result.size == steps.size
   claim every number, needs in result { needs.follow_stores(steps, number) }
   claim every number, needs in result { needs.follow_cache(steps, number, shape.cache_lines) }
+  claim every number, needs in result { needs.follow_turns(steps, number, shape) }
 
   var hazards = Hazards(shape, program_size, memory_words), found = List<Needs>()
   for number, step in steps {
@@ -24,6 +25,9 @@ pub fn needs_of_run(
     invariant every earlier, needs in found {
       needs.follow_cache(steps, earlier, shape.cache_lines)
     }
+
+    invariant hazards.knows_turns(steps, number, shape)
+    invariant every earlier, needs in found { needs.follow_turns(steps, earlier, shape) }
 
     found.push(hazards.admit(number, step))
   }
@@ -98,5 +102,43 @@ spec fn Hazards.knows_cache(self, steps: [Step], number: Int, lines: CacheLines)
   @cache.size == lines and every place, entry in @cache {
     entry.line == last_line(steps, number, lines, place)
       and entry.filled_by == last_miss(steps, number, lines, place)
+  }
+}
+
+// With n multipliers, a multiplication waits for the nth one before it. Likewise a miss, with n
+// memory slots.
+spec fn Needs.follow_turns(self, steps: [Step], number: Int, shape: Shape) -> Bool {
+  unit = @dependencies[2]
+  match @work {
+    :multiply => unit.cause is :multiplier
+      and unit.number == nth_last(steps, number, shape.cache_lines, :multiply, shape.multipliers)
+    :cache_miss => unit.cause is :memory_slot
+      and unit.number == nth_last(steps, number, shape.cache_lines, :cache_miss, shape.memory_slots)
+    else => true
+  }
+}
+
+// Counts back through the instructions that did this work. The latest is the first.
+spec fn nth_last(steps: [Step], number: Int, lines: CacheLines, work: Cause, n: Int) -> Int {
+  if number <= 0 { return nobody }
+  if work_of(steps, number - 1, lines) != work {
+    return nth_last(steps, number - 1, lines, work, n)
+  }
+
+  if n == 1 { number - 1 } else { nth_last(steps, number - 1, lines, work, n - 1) }
+}
+
+spec fn Hazards.knows_turns(self, steps: [Step], number: Int, shape: Shape) -> Bool {
+  @multipliers.users.size == shape.multipliers
+    and @memory_slots.users.size == shape.memory_slots
+    and @multipliers.knows_users(steps, number, shape.cache_lines, :multiply)
+    and @memory_slots.knows_users(steps, number, shape.cache_lines, :cache_miss)
+}
+
+// The latest user is just before `next`, and the others go back from there, around the ring.
+spec fn Pool.knows_users(self, steps: [Step], number: Int, lines: CacheLines, work: Cause) -> Bool {
+  every at, user in @users {
+    turns_ago = if at < @next { @next - at } else { @next - at + @users.size }
+    user == nth_last(steps, number, lines, work, turns_ago)
   }
 }
