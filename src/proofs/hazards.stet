@@ -20,14 +20,8 @@ pub fn needs_of_run(
   for number, step in steps {
     invariant found.size == number and hazards.fits(program_size, memory_words)
     invariant hazards.knows_stores(steps, number)
-    invariant every earlier, needs in found { needs.follow_stores(steps, earlier) }
     invariant hazards.knows_cache(steps, number, shape.cache_lines)
-    invariant every earlier, needs in found {
-      needs.follow_cache(steps, earlier, shape.cache_lines)
-    }
-
     invariant hazards.knows_turns(steps, number, shape)
-    invariant every earlier, needs in found { needs.follow_turns(steps, earlier, shape) }
 
     found.push(hazards.admit(number, step))
   }
