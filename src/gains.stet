@@ -125,8 +125,11 @@ proof fn shorter_links_never_lose(events: [Event], short: Costs, long: Costs, co
 }
 
 pub type Interaction =
+  | slower
   | no_help
   | too_little
+  | first_is_enough
+  | second_is_enough
   | only_together
   | first_uncovers_second  // The second only helps once the first has been made.
   | second_uncovers_first
@@ -139,39 +142,55 @@ pub type Interaction =
 // a twentieth of the pair's gain counts as nothing.
 pub fn interaction(first: Int, second: Int, both: Int, cycles: Int) -> Interaction {
   // The rules in NOTES.md, with no rounding.
+  claim (result is :slower) == (both < 0)
+  claim (result is :no_help) == (both == 0)
   claim (result is :too_little) == (both > 0 and 100 * both < cycles)
 
-  spec are_gains = first >= 0 and second >= 0 and both > 0 and 100 * both >= cycles
-  spec extra = both - first - second
-  claim if are_gains {
-    (result is :only_together) == (20 * first <= both and 20 * second <= both)
-      and (result is :independent) == (-both <= 20 * extra <= both)
-      and (result is :overlapping) == (20 * extra < -both)
+  spec matters = both > 0 and 100 * both >= cycles
+  claim (result is :first_is_enough) == (matters and first >= both and first >= second)
+  claim (result is :second_is_enough) == (matters and second >= both and second > first)
+
+  spec needs_both = matters and first < both and second < both
+  spec a = max(first, 0)
+  spec b = max(second, 0)
+  claim if needs_both {
+    (result is :only_together) == (20 * a <= both and 20 * b <= both)
+      and (result is :independent) == (-both <= 20 * (both - a - b) <= both)
+      and (result is :overlapping) == (20 * (both - a - b) < -both)
   }
 
-  claim if are_gains and result is not (:only_together | :independent | :overlapping) {
-    (result is :first_uncovers_second) == (20 * second <= both - first)
-      and (result is :second_uncovers_first) == (20 * first <= both - second)
+  claim if needs_both and result is not (:only_together | :independent | :overlapping) {
+    (result is :first_uncovers_second) == (20 * b <= both - a)
+      and (result is :second_uncovers_first) == (20 * a <= both - b)
   }
 
-  // Nobody is told to buy both unless together they save more than the two do apart,
-  claim if are_gains and result is not (:independent | :overlapping) { extra > 0 }
+  // Nobody is told to buy both unless together they save more than either, and than the two apart.
+  claim if result.is_better_together() {
+    both > 0 and both > first and both > second and both > first + second
+  }
 
-  // or that a pair is no help when it would save something.
-  claim (result is :no_help) == (both == 0)
-
+  if both < 0 { return :slower }
   if both == 0 { return :no_help }
-  if 0 < both < cycles.ceil_div(100) { return :too_little }
+  if both < cycles.ceil_div(100) { return :too_little }
+  if max(first, second) >= both {
+    return if first >= second { :first_is_enough } else { :second_is_enough }
+  }
 
+  // A part that loses alone counts as saving nothing, so undoing its loss isn't taken for a gain.
+  (first_gain, second_gain) = (max(first, 0), max(second, 0))
   negligible = both / 20
-  surplus = both - first - second
+  surplus = both - first_gain - second_gain
 
-  if max(first, second) <= negligible { return :only_together }
+  if max(first_gain, second_gain) <= negligible { return :only_together }
   if surplus < -negligible { return :overlapping }
   if surplus <= negligible { return :independent }
 
   // One uncovers the other if that saves next to nothing alone, beside what it adds afterward.
-  if second <= (both - first) / 20 { return :first_uncovers_second }
-  if first <= (both - second) / 20 { return :second_uncovers_first }
+  if second_gain <= (both - first_gain) / 20 { return :first_uncovers_second }
+  if first_gain <= (both - second_gain) / 20 { return :second_uncovers_first }
   :better_together
+}
+
+pub fn Interaction.is_better_together(self) -> Bool {
+  self is :only_together | :first_uncovers_second | :second_uncovers_first | :better_together
 }

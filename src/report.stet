@@ -155,8 +155,11 @@ fn pairs_section(found: [Gain], run_cycles: Int) -> Text {
     [first, second] = gain.improvements[..] else continue
     (first_saves, second_saves) = (saved_alone(found, first), saved_alone(found, second))
     verdict = match gains.interaction(first_saves, second_saves, gain.saved, run_cycles) {
+      :slower => "slower"
       :no_help => "no help"
       :too_little => "too little to matter"
+      :first_is_enough => "{first.part.name} alone is enough"
+      :second_is_enough => "{second.part.name} alone is enough"
       :only_together => "HELP ONLY TOGETHER"
       :first_uncovers_second => "{second.part.name} helps only after {first.part.name}"
       :second_uncovers_first => "{first.part.name} helps only after {second.part.name}"

@@ -41,8 +41,8 @@ What faster parts would save. Each row is measured on the graph, with those link
 
 How the pairs interact, in cycles saved.
   pair               first  second  both  verdict
-  memory + multiply    600       0   600  independent
-  memory + cache       600       0   600  independent
+  memory + multiply    600       0   600  memory alone is enough
+  memory + cache       600       0   600  memory alone is enough
   memory + branch      600      12   612  independent
   multiply + cache       0       0     0  no help
   multiply + branch      0      12    12  too little to matter

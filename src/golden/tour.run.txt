@@ -58,9 +58,9 @@ What faster parts would save. Each row is measured on the graph, with those link
 
 How the pairs interact, in cycles saved.
   pair               first  second  both  verdict
-  memory + multiply     21       0    21  independent
+  memory + multiply     21       0    21  memory alone is enough
   memory + cache        21       8    33  better together
   memory + branch       21       0    33  branch helps only after memory
-  multiply + cache       0       8     8  independent
+  multiply + cache       0       8     8  cache alone is enough
   multiply + branch      0       0     0  no help
-  cache + branch         8       0     8  independent
+  cache + branch         8       0     8  cache alone is enough
