@@ -1,13 +1,31 @@
-// Predicts what a faster machine would save, by shortening links and measuring the graph again.
+// Predicts what a better machine would save, by measuring a graph again. Faster parts only shorten
+// a graph's links, but bigger ones change which links there are, so they need a new graph.
 import parallel
 import ./graph { Costs, Event, end_of, length_of, time_of }
-import ./machine { Latencies, Latency }
+import ./machine { Latencies, Latency, Shape, max_cache_lines, max_window }
+import ./pipeline { Run }
 
 // The parts of the machine that can be made faster.
 pub type Part = memory | multiply | cache | branch
 
-// An improvement gives one part a new latency.
-pub data Improvement { part: Part, latency: Latency }
+// The parts that can be made bigger, with their options' names and limits.
+pub table Resource | label: Str     | limit: Int {
+  width            | "width"        | max_window
+  window           | "window"       | max_window
+  multipliers      | "multipliers"  | max_window
+  memory_slots     | "memory-slots" | max_window
+  cache_lines      | "cache-lines"  | max_cache_lines
+}
+
+pub Resource is Shown, FromText {
+  misfit = "has to be one of width, window, multipliers, memory-slots, cache-lines"
+
+  fn text(self) -> Text { @label }
+  fn read(text: Str) -> Resource? { Resource.all.first_where(resource => resource.label == text) }
+}
+
+// An improvement gives one part a new latency or a new size.
+pub type Improvement = faster(Part, Latency) | bigger(Resource, Int)
 
 pub fn Part.latency(self, latencies: Latencies) -> Latency {
   match self {
@@ -18,59 +36,124 @@ pub fn Part.latency(self, latencies: Latencies) -> Latency {
   }
 }
 
-// Whether no part would get a higher latency than it has.
-pub spec fn none_is_slower(base: Latencies, improvements: [Improvement]) -> Bool {
-  every one in improvements { one.latency <= one.part.latency(base) }
+pub fn Resource.size(self, shape: Shape) -> Int {
+  match self {
+    :width => shape.width
+    :window => shape.window
+    :multipliers => shape.multipliers
+    :memory_slots => shape.memory_slots
+    :cache_lines => shape.cache_lines
+  }
+}
+
+// Whether no part would get slower or smaller, or bigger than its option allows.
+pub spec fn are_allowed(base: Latencies, shape: Shape, improvements: [Improvement]) -> Bool {
+  every one in improvements {
+    match one {
+      :faster(part, latency) => latency <= part.latency(base)
+      :bigger(resource, size) => resource.size(shape) <= size <= resource.limit
+    }
+  }
 }
 
 pub spec fn names_each_part_once(improvements: [Improvement]) -> Bool {
   every later in 0..improvements.size {
-    every earlier in 0..later { improvements[earlier].part != improvements[later].part }
+    every earlier in 0..later {
+      match (improvements[earlier], improvements[later]) {
+        (:faster(a, _), :faster(b, _)) => a != b
+        (:bigger(a, _), :bigger(b, _)) => a != b
+        else => true
+      }
+    }
   }
 }
 
 // What to try if the user doesn't say: each part takes half as long.
 pub fn halved(base: Latencies) -> List<Improvement> {
-  claim none_is_slower(base, result) and names_each_part_once(result)
-  claim every part: Part {
-    result.has(Improvement { part, latency: part.latency(base) / 2 })
-  }
+  claim every shape: Shape { are_allowed(base, shape, result) }
+  claim names_each_part_once(result)
+  claim every part: Part { result.has(:faster(part, part.latency(base) / 2)) }
 
-  Part.all.map(part => Improvement { part, latency: part.latency(base) / 2 })
+  Part.all.map(part => Improvement.faster(part, part.latency(base) / 2))
 }
 
-pub type BadRequest = repeated(Part) | slower(Part)
+pub type BadRequest =
+  | slower(Part)
+  | repeated_part(Part)
+  | smaller(Resource)
+  | too_big(Resource)
+  | repeated_resource(Resource)
 
-pub fn check_requests(base: Latencies, improvements: [Improvement]) fails BadRequest {
-  claim succeeds == (none_is_slower(base, improvements) and names_each_part_once(improvements))
+pub fn check_requests(base: Latencies, shape: Shape, improvements: [Improvement]) fails BadRequest {
+  claim succeeds == (are_allowed(base, shape, improvements) and names_each_part_once(improvements))
 
   for at, improvement in improvements {
-    part = improvement.part
-    if improvement.latency > part.latency(base) { fail :slower(part) }
-    if improvements[..at].any(earlier => earlier.part == part) { fail :repeated(part) }
+    earlier = improvements[..at]
+    match improvement {
+      :faster(part, latency) => {
+        if latency > part.latency(base) { fail :slower(part) }
+        if asked_latency(part, earlier) is not none { fail :repeated_part(part) }
+      }
+      :bigger(resource, size) => {
+        if size < resource.size(shape) { fail :smaller(resource) }
+        if size > resource.limit { fail :too_big(resource) }
+        if asked_size(resource, earlier) is not none { fail :repeated_resource(resource) }
+      }
+    }
   }
 }
 
 pub fn improved(base: Latencies, improvements: [Improvement]) -> Latencies {
   // A part that's named gets a latency that was asked for it, and any other is left alone.
   claim every part: Part {
-    if improvements.any(one => one.part == part) {
-      improvements.has(Improvement { part, latency: part.latency(result) })
+    if improvements.any(one => one is :faster(named, _) and named == part) {
+      improvements.has(:faster(part, part.latency(result)))
     } else {
       part.latency(result) == part.latency(base)
     }
   }
 
   Latencies {
-    memory: new_latency(:memory, base, improvements),
-    multiply: new_latency(:multiply, base, improvements),
-    cache: new_latency(:cache, base, improvements),
-    branch: new_latency(:branch, base, improvements),
+    memory: asked_latency(:memory, improvements) else base.memory,
+    multiply: asked_latency(:multiply, improvements) else base.multiply,
+    cache: asked_latency(:cache, improvements) else base.cache,
+    branch: asked_latency(:branch, improvements) else base.branch,
   }
 }
 
-fn new_latency(part: Part, base: Latencies, improvements: [Improvement]) -> Latency {
-  improvements.first_where(improvement => improvement.part == part)?.latency else part.latency(base)
+pub fn enlarged(base: Shape, improvements: [Improvement]) -> Shape {
+  // A part that's named gets a size that was asked for it, and any other is left alone.
+  claim every resource: Resource {
+    if improvements.any(one => one is :bigger(named, _) and named == resource) {
+      improvements.has(:bigger(resource, resource.size(result)))
+    } else {
+      resource.size(result) == resource.size(base)
+    }
+  }
+
+  Shape {
+    width: asked_size(:width, improvements) else base.width,
+    window: asked_size(:window, improvements) else base.window,
+    multipliers: asked_size(:multipliers, improvements) else base.multipliers,
+    memory_slots: asked_size(:memory_slots, improvements) else base.memory_slots,
+    cache_lines: asked_size(:cache_lines, improvements) else base.cache_lines,
+  }
+}
+
+fn asked_latency(part: Part, improvements: [Improvement]) -> Latency? {
+  for one in improvements {
+    if one is :faster(named, latency) and named == part { return latency }
+  }
+
+  none
+}
+
+fn asked_size(resource: Resource, improvements: [Improvement]) -> Int? {
+  for one in improvements {
+    if one is :bigger(named, size) and named == resource { return size }
+  }
+
+  none
 }
 
 // Returns each improvement alone, then each pair, and then all of them if that's more than a pair.
@@ -88,31 +171,64 @@ pub fn combinations(improvements: [Improvement]) -> List<List<Improvement>> {
   found
 }
 
-// How many cycles some improvements save when they're all made.
+// How many cycles some improvements save when they're all made. A loss is negative.
 pub data Gain { improvements: List<Improvement>, saved: Int }
 
-pub fn predict(events: [Event], base: Latencies, choices: [List<Improvement>]) -> List<Gain> {
-  claim result.size == choices.size
-  claim every at, gain in result { gain.improvements == choices[at] }
+// Whether it comes from the graph of the machine with all of its improvements made.
+pub spec fn Gain.is_measured(self, run: Run) -> Bool {
+  shape = enlarged(run.shape, @improvements)
+  costs = improved(run.latencies, @improvements).costs()
+  if shape == run.shape {
+    @saved == run.cycles - length_of(run.graph, costs)
+  } else {
+    pipeline.emulate(run.program, run.limits, shape, run.latencies) returns bigger
+      and @saved == run.cycles - length_of(bigger.graph, costs)
+  }
+}
 
-  // Each gain comes from the graph with all of its improvements made.
-  claim every gain in result {
-    gain.saved
-      == length_of(events, base.costs())
-        - length_of(events, improved(base, gain.improvements).costs())
+pub fn predict(run: Run, choices: [List<Improvement>]) -> List<Gain> {
+  claim if succeeds { result.size == choices.size }
+  claim if succeeds {
+    every at, gain in result { gain.improvements == choices[at] and gain.is_measured(run) }
   }
 
   // Making parts faster never makes the run slower.
-  claim every gain in result {
-    if gain.improvements.all(one => one.latency <= one.part.latency(base)) { gain.saved >= 0 }
+  claim if succeeds {
+    every gain in result {
+      if gain.improvements.all(one => {
+        one is :faster(part, latency) and latency <= part.latency(run.latencies)
+      }) {
+        gain.saved >= 0
+      }
+    }
   }
 
-  before = graph.run_length(events, base.costs())
+  // The shapes take turns, since each one's graph needs a third as much memory as a whole report.
+  var found = List<Gain>()
+  for shape, group in choices.group_by(choice => enlarged(run.shape, choice)) {
+    if shape == run.shape {
+      found.append(measure(run, run.graph, group))
+    } else {
+      bigger = pipeline.emulate(run.program, run.limits, shape, run.latencies)
+      found.append(measure(run, bigger.graph, group))
+    }
+  }
+
+  choices.map(choice => Gain { improvements: choice, saved: saved_by(found, choice) })
+}
+
+// Compares the run with a graph, at each choice's latencies.
+fn measure(run: Run, events: [Event], choices: [List<Improvement>]) -> List<Gain> {
   parallel.map(choices, improvements => {
-    after = improved(base, improvements).costs()
-    proof shorter_links_never_lose(events, after, base.costs(), events.size)
-    Gain { improvements, saved: before - graph.run_length(events, after) }
+    after = improved(run.latencies, improvements).costs()
+    proof shorter_links_never_lose(events, after, run.latencies.costs(), events.size)
+    Gain { improvements, saved: run.cycles - graph.run_length(events, after) }
   })
+}
+
+pub fn saved_by(found: [Gain], improvements: [Improvement]) -> Int {
+  gain = found.first_where(gain => gain.improvements == improvements)
+  gain?.saved else panic("each choice that's looked up was measured")
 }
 
 proof fn shorter_links_never_lose(events: [Event], short: Costs, long: Costs, count: Int) {

@@ -2,16 +2,16 @@ import ./assembler { assemble }
 import ./clocked
 import ./machine { Shape }
 import ./pipeline { emulate }
-import ./sample_runs { Cycles, Sample, small_memory, steps_of }
+import ./sample_runs { Cycles, Few, Sample, small_memory, steps_of }
 
 const base = Latencies { memory: 96, cache: 4, multiply: 100 }
-const faster_memory = Improvement { part: :memory, latency: 46 }
-const faster_multiply = Improvement { part: :multiply, latency: 70 }
+const faster_memory = Improvement.faster(:memory, 46)
+const faster_multiply = Improvement.faster(:multiply, 70)
 
 // Returns what's saved by faster memory, by faster multiplication and by both.
 fn savings(source: Str) -> List<Int> {
   run = emulate(assemble(source), small_memory, Shape {}, base)
-  predict(run.graph, base, combinations([faster_memory, faster_multiply])).map(gain => gain.saved)
+  predict(run, combinations([faster_memory, faster_multiply])).map(gain => gain.saved)
 }
 
 test "stalls side by side only shrink together" {
@@ -25,35 +25,71 @@ test "stalls in a row add up" {
 test "stalls in a row overlap, if something else is nearly as slow" {
   source = "load r1, r0, 0\nmul r2, r1, 3\n" + "add r3, r3, 1\n".repeat(180) + "halt"
   run = emulate(assemble(source), small_memory, Shape { window: 256 }, base)
-  gains = predict(run.graph, base, combinations([faster_memory, faster_multiply]))
+  gains = predict(run, combinations([faster_memory, faster_multiply]))
   expect gains.map(gain => gain.saved) == [20, 20, 20]
 }
 
+// Makes the improvements by hand, and counts the cycles of a clocked machine.
+fn clocked_cycles(sample: Sample, improvements: [Improvement]) -> Int {
+  var latencies = sample.latencies(), shape = sample.shape()
+  for improvement in improvements {
+    match improvement {
+      :faster(:memory, latency) => latencies.memory = latency
+      :faster(:multiply, latency) => latencies.multiply = latency
+      :faster(:cache, latency) => latencies.cache = latency
+      :faster(:branch, latency) => latencies.branch = latency
+      :bigger(:width, size) => shape.width = size
+      :bigger(:window, size) => shape.window = size
+      :bigger(:multipliers, size) => shape.multipliers = size
+      :bigger(:memory_slots, size) => shape.memory_slots = size
+      :bigger(:cache_lines, size) => shape.cache_lines = size
+    }
+  }
+
+  clocked.cycle_count(steps_of(sample.program()), shape, latencies)
+}
+
+fn expect_exact_gains(sample: Sample, improvements: [Improvement]) {
+  before = clocked_cycles(sample, [])
+  choices = combinations(improvements)
+  expect predict(sample.run(), choices) == choices.map(choice => {
+    Gain { improvements: choice, saved: before - clocked_cycles(sample, choice) }
+  })
+}
+
+fn cut_by(sample: Sample, cuts: [Cycles; 4]) -> List<Improvement> {
+  Part.all.map(part => {
+    Improvement.faster(part, u16(max(Int(part.latency(sample.latencies())) - cuts[Int(part)], 0)))
+  })
+}
+
 test "a predicted gain is what a faster clocked machine saves" (sample: Sample, cuts: [Cycles; 4]) {
-  slow = sample.latencies()
-  improvements = Part.all.map(part => {
-    Improvement { part, latency: u16(max(Int(part.latency(slow)) - cuts[Int(part)], 0)) }
+  expect_exact_gains(sample, cut_by(sample, cuts))
+}
+
+test "a gain or a loss is what a bigger and faster clocked machine saves" (
+  sample: Sample,
+  cuts: [Cycles; 4],
+  growth: [Few; 5],
+) {
+  sizes = Resource.all.map(resource => {
+    Improvement.bigger(resource, resource.size(sample.shape()) + growth[Int(resource)] - 1)
   })
 
-  steps = steps_of(sample.program())
-  before = clocked.cycle_count(steps, sample.shape(), slow)
-  for gain in predict(sample.run().graph, slow, combinations(improvements)) {
-    var fast = copy slow
-    for improvement in gain.improvements {
-      match improvement.part {
-        :memory => fast.memory = improvement.latency
-        :multiply => fast.multiply = improvement.latency
-        :cache => fast.cache = improvement.latency
-        :branch => fast.branch = improvement.latency
-      }
-    }
+  expect_exact_gains(sample, cut_by(sample, cuts) + sizes)
+}
 
-    expect gain.saved == before - clocked.cycle_count(steps, sample.shape(), fast)
-  }
+test "a bigger window brings back a dependency that the smaller one hid" {
+  source = "load r1, r0, 0\n" + "set r2, 1\n".repeat(8) + "mul r1, r1, 3\nhalt"
+  run = emulate(assemble(source), small_memory, Shape { window: 4 }, base)
+
+  // The load ends in cycle 101, and the multiplication takes 100. The small window delays it by 3.
+  expect run.cycles == 204
+  expect predict(run, [[Improvement.bigger(:window, 64)]])[0].saved == 3
 }
 
 test "the combinations are each one, each pair, and all" {
-  (a, b, c) = (faster_memory, faster_multiply, Improvement { part: :cache, latency: 1 })
+  (a, b, c) = (faster_memory, faster_multiply, Improvement.faster(:cache, 1))
   expect combinations([a]) == [[a]]
   expect combinations([a, b]) == [[a], [b], [a, b]]
   expect combinations([a, b, c]) == [[a], [b], [c], [a, b], [a, c], [b, c], [a, b, c]]

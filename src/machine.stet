@@ -4,10 +4,11 @@ import ./graph { Costs, Kind, Link }
 
 // An instruction has three events, so a link across the whole window is within the graph's reach.
 pub const max_window = 1024
+pub const max_cache_lines = 1 << 24
 pub const words_per_line = 8
 
 pub type Count = Int where 1 <= it <= max_window
-pub type CacheLines = Int where 1 <= it <= 1 << 24
+pub type CacheLines = Int where 1 <= it <= max_cache_lines
 pub type Latency = u16
 
 pub data Shape {

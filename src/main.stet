@@ -4,7 +4,7 @@ import io
 import system
 import ./assembler
 import ./code
-import ./gains { BadRequest, Improvement, Part, names_each_part_once, none_is_slower }
+import ./gains { BadRequest, Improvement, Part, Resource, are_allowed, names_each_part_once }
 import ./listings { Span }
 import ./machine { Latencies, Latency, Shape }
 import ./pipeline { Run }
@@ -29,44 +29,56 @@ data AssembleOptions {
 data RunOptions {
   // try memory, multiply, cache or branch at this latency, in place of halving all four
   faster: List<(Part, Latency)>,
+  // try width, window, multipliers, memory-slots or cache-lines at this size, in place of halving
+  bigger: List<(Resource, Int)>,
 }
 
 Command is cli.Cli
-RunOptions is cli.Cli { faster as "--faster PART=CYCLES" }
+
+RunOptions is cli.Cli {
+  faster as "--faster PART=CYCLES", bigger as "--bigger PART=N"
+}
+
 AssembleOptions is cli.Cli { out as "-o --out FILE" }
 
 // The program that the user gave is at fault, and not the command line or a file system.
 type BadProgram { message: Text }
+
+fn bad_program(file: cli.File, problem: Str) -> BadProgram {
+  BadProgram { message: "{file.text()}: {problem}" }
+}
 
 type WouldOverwriteSource {}
 
 fn assemble(source: cli.File, out: cli.File) {
   text = io.read_text(source.path())
   if io.is_same_file(source.path(), out.path()) { fail WouldOverwriteSource {} }
-  program = assembler.assemble(text) catch e { fail BadProgram { message: "{source.text()}: {e}" } }
+  program = assembler.assemble(text) catch e { fail bad_program(source, "{e}") }
   io.save_or_print(out.path(), add => add(code.encode(program)))
 }
 
-fn RunOptions.improvements(self, base: Latencies) -> List<Improvement> {
+fn RunOptions.improvements(self, base: Latencies, shape: Shape) -> List<Improvement> {
   claim if succeeds {
-    none_is_slower(base, result) and names_each_part_once(result)
+    are_allowed(base, shape, result) and names_each_part_once(result)
   }
 
   // What's asked for is what's tried, and nothing is refused for any other reason.
-  spec asked = @faster.map(((part, latency)) => Improvement { part, latency })
-  claim succeeds == (none_is_slower(base, asked) and names_each_part_once(asked))
+  spec asked = @faster.map(((part, latency)) => Improvement.faster(part, latency))
+    + @bigger.map(((resource, size)) => Improvement.bigger(resource, size))
+  claim succeeds == (are_allowed(base, shape, asked) and names_each_part_once(asked))
   claim if succeeds and not asked.is_empty() { result == asked }
 
-  if @faster.is_empty() { return gains.halved(base) }
-  requested = @faster.map(((part, latency)) => Improvement { part, latency })
-  gains.check_requests(base, requested)
+  requested = @faster.map(((part, latency)) => Improvement.faster(part, latency))
+    + @bigger.map(((resource, size)) => Improvement.bigger(resource, size))
+  if requested.is_empty() { return gains.halved(base) }
+  gains.check_requests(base, shape, requested)
   requested
 }
 
 fn emulate(file: cli.File, latencies: Latencies, shape: Shape, limits: Limits) -> Run {
   bytes = io.read(file.path())
   pipeline.emulate(code.decode(bytes), limits, shape, latencies) catch e {
-    fail BadProgram { message: "{file.text()}: {e}" }
+    fail bad_program(file, "{e}")
   }
 }
 
@@ -74,11 +86,14 @@ fn perform(command: Command) {
   match command {
     :assemble(source, options) => assemble(source, options.out)
     :run(file, options, latencies, shape, limits) => {
-      improvements = options.improvements(latencies)
+      improvements = options.improvements(latencies, shape)
       run = emulate(file, latencies, shape, limits)
+
+      // This may run the program again, and a run that faults shows its message alone.
+      savings = report.describe_gains(run, improvements) catch e { fail bad_program(file, "{e}") }
       io.with_stdout(write => {
         write(report.describe_run(run))
-        write("\n" + report.describe_gains(run, improvements))
+        write("\n" + savings)
       })
     }
     :trace(file, span, latencies, shape, limits) => {
@@ -100,8 +115,12 @@ fn main() -> u8 {
     return match failure {
       BadProgram(e) => io.report(1, "holdup: {system.unquoted_line(e.message)}")
       WouldOverwriteSource(_) => usage_error("--out is the source file")
-      BadRequest(:repeated(part)) => usage_error("--faster names {part.name} twice")
+      BadRequest(:repeated_part(part)) => usage_error("--faster names {part.name} twice")
       BadRequest(:slower(part)) => usage_error("--faster would make {part.name} slower")
+      BadRequest(:repeated_resource(part)) => usage_error("--bigger names {part} twice")
+      BadRequest(:smaller(part)) => usage_error("--bigger would make {part} smaller")
+      BadRequest(:too_big(part)) =>
+        usage_error("--bigger would make {part} bigger than its limit of {part.limit}")
       io.Error(e) => io.report(2, "holdup: {e}")
     }
   }

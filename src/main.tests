@@ -330,6 +330,97 @@ test "with 17 memory slots, the 18th miss waits for the first" with scenarios {
   )
 }
 
+const gather: [u8] = embed "golden/gather.s"
+const gather_bigger: [u8] = embed "golden/gather.bigger.txt"
+const clash: [u8] = embed "golden/clash.s"
+const clash_losses: [u8] = embed "golden/clash.losses.txt"
+const clash_slowest: [u8] = embed "golden/clash.slowest.txt"
+
+// Runs a test's commands on a machine that has the source assembled as loop.bin.
+fn with_loop(source: [u8], scene: fn()) {
+  with_sample(() => {
+    write_file("loop.s", source)
+    expect run_command("assemble loop.s -o loop.bin") == CommandResult {}
+    scene()
+  })
+}
+
+test "run tries the faster parts and then the bigger ones, alone and together" with scenarios {
+  with_loop(gather, () => {
+    expect run_command(
+      "run loop.bin --bigger window=128 --faster memory=50 --bigger memory-slots=8"
+    ) == CommandResult { stdout: gather_bigger.utf8_lossy() }
+  })
+}
+
+test "run shows what a bigger part loses" with scenarios {
+  with_loop(clash, () => {
+    options = "--faster multiply=5 --bigger cache-lines=513 --bigger memory-slots=8"
+    expect run_command("run loop.bin {options}")
+      == CommandResult { stdout: clash_losses.utf8_lossy() }
+  })
+}
+
+test "one bigger part is tried alone, in a run of billions of cycles" with scenarios {
+  with_loop(clash, () => {
+    slowest = "--memory 65535 --cache 65535 --memory-slots 1 --cache-lines 513"
+    expect run_command("run loop.bin {slowest} --bigger cache-lines=1024")
+      == CommandResult { stdout: clash_slowest.utf8_lossy() }
+  })
+}
+
+test "a tiny loss keeps its minus signs" with scenarios {
+  source = "load r1, r0, 0\nload r1, r1, 4104\nload r1, r1, 0\nmul r1, r1, 3\nhalt"
+  with_loop(source, () => {
+    expect run_command("run loop.bin --memory 1 --multiply 9000 --bigger cache-lines=513").stdout
+      .ends_with("  cache-lines, from 512 to 513   9,016     -1  -0.0%\n")
+  })
+}
+
+test "a size can be anything from the machine's to its option's limit" with scenarios {
+  (part, limit) = each(
+    ("width", 1024),
+    ("window", 1024),
+    ("multipliers", 1024),
+    ("memory-slots", 1024),
+    ("cache-lines", 16_777_216),
+  )
+
+  with_sample(() => {
+    command = "run sample.bin --{part} 8 --bigger {part}"
+    expect run_command("{command}=8").stdout
+      .ends_with("share\n  {part}, from 8 to 8     117      0   0.0%\n")
+    expect run_command("{command}={limit}").stdout.contains("  {part}, from 8 to {limit}  ")
+
+    for size in [7, 0, -1] {
+      expect run_command("{command}={size}") == misuse("--bigger would make {part} smaller")
+    }
+
+    expect run_command("{command}={limit + 1}")
+      == misuse("--bigger would make {part} bigger than its limit of {limit}")
+    expect run_command("{command}=9 --faster cache=1 --bigger {part}=9")
+      == misuse("--bigger names {part} twice")
+  })
+}
+
+test "--bigger takes only the five sizes, and --faster takes none of them" with scenarios {
+  with_sample(() => {
+    for part in ["memory", "memory-words", "memory_slots", "Window"] {
+      expect run_command("run sample.bin --bigger {part}=128")
+        == misuse("--bigger has to be one of width, window, multipliers, memory-slots, cache-lines")
+    }
+
+    expect run_command("run sample.bin --bigger window=wide")
+      == misuse("--bigger has to be an integer")
+    expect run_command("run sample.bin --faster window=1")
+      == misuse("--faster has to be one of memory, multiply, cache, branch")
+  })
+}
+
+fn misuse(message: Str) -> CommandResult {
+  CommandResult { exit_code: 2, stderr: "holdup: {message} (see --help)\n" }
+}
+
 test "the defaults are the ones in README.md and NOTES.md" {
   expect Shape {}
     == Shape { width: 4, window: 64, multipliers: 1, memory_slots: 4, cache_lines: 512 }

@@ -24,12 +24,16 @@ const max_cycles = 1 << 62
 
 pub type Run {
   pub readonly program: List<Instruction>,
+  pub readonly limits: Limits,
+  pub readonly shape: Shape,
   pub readonly latencies: Latencies,
   pub readonly printed: List<Int>,
   pub readonly addresses: List<u32>,  // Where each instruction that ran is in the program.
   pub readonly graph: List<Event>,
   pub readonly cycles: Int,  // This comes from the emulator's own timing, and not from the graph.
 }
+  claim is_valid_program(@program)
+
   // The emulator counts exactly as many cycles as the graph's longest chain has.
   claim @cycles == length_of(@graph, @latencies.costs())
 
@@ -42,7 +46,12 @@ pub fn Run.schedule(self) -> Schedule {
 
 pub fn emulate(program: [Instruction], limits: Limits, shape: Shape, latencies: Latencies) -> Run {
   proved require is_valid_program(program)
-  claim if succeeds { result.latencies == latencies }
+  claim if succeeds {
+    result.program == program
+      and result.limits == limits
+      and result.shape == shape
+      and result.latencies == latencies
+  }
 
   // Dependencies are found for the machine that was asked for. proofs/hazards.stet has their rules.
   claim before Hazards.new(modeled, _, words) { modeled == shape and words == limits.memory_words }
@@ -70,6 +79,8 @@ pub fn emulate(program: [Instruction], limits: Limits, shape: Shape, latencies: 
 
   Run {
     program,
+    limits,
+    shape,
     latencies,
     printed,
     addresses,

@@ -1,7 +1,6 @@
 // Writes the report on a whole run.
 import unicode { Align, format_table }
-import ./gains { Gain, Improvement, improved, none_is_slower }
-import ./graph { length_of }
+import ./gains { Gain, Improvement, are_allowed }
 import ./machine { Cause }
 import ./pipeline { Run }
 import ./profile { Profile, Tally }
@@ -91,32 +90,42 @@ fn sites_section(run: Run, profile: Profile) -> Text {
 
 fn mean(total: Int, count: Int) -> Text { (F64(total) / F64(count)).to_fixed(1) }
 
-pub spec fn are_measured(run: Run, found: [Gain]) -> Bool {
-  every gain in found {
-    faster = improved(run.latencies, gain.improvements)
-    gain.saved >= 0 and run.cycles - gain.saved == length_of(run.graph, faster.costs())
-  }
-}
-
 pub fn describe_gains(run: Run, improvements: [Improvement]) -> Text {
-  proved require none_is_slower(run.latencies, improvements)
+  proved require are_allowed(run.latencies, run.shape, improvements)
 
-  // Each gain that's shown is measured on this run's own graph, and none is a loss.
-  claim before gains_section(_, found) { are_measured(run, found) }
-  claim before pairs_section(found, _) { are_measured(run, found) }
+  // Each gain that's shown is measured on its machine's own graph.
+  claim before gains_section(_, found) {
+    every gain in found { gain.is_measured(run) }
+  }
+
+  claim before pairs_section(found, _) {
+    every gain in found { gain.is_measured(run) }
+  }
+
+  // Faster parts alone never lose.
+  claim before gains_section(_, found) { only_sizes_lose(found) }
+  claim before pairs_section(found, _) { only_sizes_lose(found) }
 
   // A pair's gain is weighed against the run as it was, before any improvement.
   claim before gains.interaction(_, _, _, cycles) { cycles == run.cycles }
 
-  found = gains.predict(run.graph, run.latencies, gains.combinations(improvements))
+  found = gains.predict(run, gains.combinations(improvements))
   if improvements.size < 2 { return gains_section(run, found) }
   gains_section(run, found) + "\n" + pairs_section(found, run.cycles)
+}
+
+pub spec fn only_sizes_lose(found: [Gain]) -> Bool {
+  every gain in found {
+    gain.saved >= 0 or gain.improvements.any(one => one is :bigger(_, _))
+  }
 }
 
 fn gains_section(run: Run, found: [Gain]) -> Text {
   rows = found.map(gain => {
     name = match gain.improvements[..] {
-      [one] => "{one.part.name}, from {one.part.latency(run.latencies)} to {one.latency} cycles"
+      [:faster(part, latency)] =>
+        "{part.name}, from {part.latency(run.latencies)} to {latency} cycles"
+      [:bigger(resource, size)] => "{resource.label}, from {resource.size(run.shape)} to {size}"
       else => joined_names(gain)
     }
 
@@ -128,9 +137,16 @@ fn gains_section(run: Run, found: [Gain]) -> Text {
     ])
   })
 
+  has_sizes = found.any(gain => gain.improvements.any(one => one is :bigger(_, _)))
+  (title, method) = if has_sizes {
+    ("better", "that machine's own graph")
+  } else {
+    ("faster", "the graph, with those links shortened")
+  }
+
   section(
-    "What faster parts would save. Each row is measured on the graph, with those links shortened.",
-    [("faster", :left), ("cycles", :right), ("saved", :right), ("share", :right)],
+    "What {title} parts would save. Each row is measured on {method}.",
+    [(title, :left), ("cycles", :right), ("saved", :right), ("share", :right)],
     rows,
   )
 }
@@ -153,16 +169,16 @@ fn pairs_section(found: [Gain], run_cycles: Int) -> Text {
   var rows = List<List<Text>>()
   for gain in found {
     [first, second] = gain.improvements[..] else continue
-    (first_saves, second_saves) = (saved_alone(found, first), saved_alone(found, second))
+    (first_saves, second_saves) = (gains.saved_by(found, [first]), gains.saved_by(found, [second]))
     verdict = match gains.interaction(first_saves, second_saves, gain.saved, run_cycles) {
       :slower => "slower"
       :no_help => "no help"
       :too_little => "too little to matter"
-      :first_is_enough => "{first.part.name} alone is enough"
-      :second_is_enough => "{second.part.name} alone is enough"
+      :first_is_enough => "{name_of(first)} alone is enough"
+      :second_is_enough => "{name_of(second)} alone is enough"
       :only_together => "HELP ONLY TOGETHER"
-      :first_uncovers_second => "{second.part.name} helps only after {first.part.name}"
-      :second_uncovers_first => "{first.part.name} helps only after {second.part.name}"
+      :first_uncovers_second => "{name_of(second)} helps only after {name_of(first)}"
+      :second_uncovers_first => "{name_of(first)} helps only after {name_of(second)}"
       :better_together => "better together"
       :independent => "independent"
       :overlapping => "overlapping"
@@ -184,12 +200,14 @@ fn pairs_section(found: [Gain], run_cycles: Int) -> Text {
   )
 }
 
-fn saved_alone(found: [Gain], improvement: Improvement) -> Int {
-  alone = found.first_where(gain => gain.improvements == [improvement])
-  alone?.saved else panic("each improvement is also tried alone")
+fn name_of(improvement: Improvement) -> Str {
+  match improvement {
+    :faster(part, _) => part.name
+    :bigger(resource, _) => resource.label
+  }
 }
 
-fn joined_names(gain: Gain) -> Text { gain.improvements.map(one => one.part.name).join(" + ") }
+fn joined_names(gain: Gain) -> Text { gain.improvements.map(name_of).join(" + ") }
 
 // Leaves out the causes that never came up.
 fn largest_first(tallies: [Tally]) -> List<(Cause, Tally)> {
