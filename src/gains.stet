@@ -77,6 +77,20 @@ pub fn halved(base: Latencies) -> List<Improvement> {
   Part.all.map(part => Improvement.faster(part, part.latency(base) / 2))
 }
 
+// Each size is twice as big, or as big as its option allows.
+pub fn doubled(base: Shape) -> List<Improvement> {
+  claim result.size == 5
+  claim every at, resource in Resource.all {
+    result[at] is :bigger(named, size)
+      and named == resource
+      and size == min(2 * resource.size(base), resource.limit)
+  }
+
+  Resource.all.map(resource => {
+    Improvement.bigger(resource, min(2 * resource.size(base), resource.limit))
+  })
+}
+
 pub type BadRequest =
   | slower(Part)
   | repeated_part(Part)
@@ -162,12 +176,21 @@ pub fn combinations(improvements: [Improvement]) -> List<List<Improvement>> {
     every one in choice { improvements.has(one) }
   }
 
+  var found = singles_and_pairs(improvements)
+  if improvements.size > 2 { found.push(copy improvements) }
+  found
+}
+
+pub fn singles_and_pairs(improvements: [Improvement]) -> List<List<Improvement>> {
+  claim every choice in result {
+    every one in choice { improvements.has(one) }
+  }
+
   var found: List<List<Improvement>> = improvements.map(improvement => [improvement])
   for at, first in improvements {
     for second in improvements[at + 1..] { found.push([first, second]) }
   }
 
-  if improvements.size > 2 { found.push(copy improvements) }
   found
 }
 
@@ -226,7 +249,7 @@ fn measure(run: Run, events: [Event], choices: [List<Improvement>]) -> List<Gain
   })
 }
 
-pub fn saved_by(found: [Gain], improvements: [Improvement]) -> Int {
+fn saved_by(found: [Gain], improvements: [Improvement]) -> Int {
   gain = found.first_where(gain => gain.improvements == improvements)
   gain?.saved else panic("each choice that's looked up was measured")
 }
@@ -238,6 +261,37 @@ proof fn shorter_links_never_lose(events: [Event], short: Costs, long: Costs, co
   }
 
   if count > 0 { shorter_links_never_lose(events, short, long, count - 1) }
+}
+
+// What two improvements save alone and together, and what that says of them.
+pub data Pair {
+  first: Improvement,
+  second: Improvement,
+  first_saves: Int,
+  second_saves: Int,
+  both_save: Int,
+  verdict: Interaction,
+}
+
+// Whether its three gains are measured, and are weighed against the run before any improvement.
+pub spec fn Pair.is_measured(self, run: Run) -> Bool {
+  Gain { improvements: [@first], saved: @first_saves }.is_measured(run)
+    and Gain { improvements: [@second], saved: @second_saves }.is_measured(run)
+    and Gain { improvements: [@first, @second], saved: @both_save }.is_measured(run)
+    and @verdict == interaction(@first_saves, @second_saves, @both_save, run.cycles)
+}
+
+// Judges each pair among the gains, in order, for a run that takes `cycles` without any of them.
+pub fn pairs(found: [Gain], cycles: Int) -> List<Pair> {
+  var judged = List<Pair>()
+  for gain in found {
+    [first, second] = gain.improvements[..] else continue
+    (first_saves, second_saves) = (saved_by(found, [first]), saved_by(found, [second]))
+    verdict = interaction(first_saves, second_saves, gain.saved, cycles)
+    judged.push(Pair { first, second, first_saves, second_saves, both_save: gain.saved, verdict })
+  }
+
+  judged
 }
 
 pub type Interaction =

@@ -17,6 +17,8 @@ type Command =
   | assemble(source: cli.File, AssembleOptions)
   // run a byte program, and report what held it up and what would help
   | run(program: cli.File, RunOptions, Latencies, Shape, Limits)
+  // try every part faster or bigger, alone and in pairs, and list what would help most
+  | survey(program: cli.File, Latencies, Shape, Limits)
   // list each instruction's timing, slack and waits
   | trace(program: cli.File, Span, Latencies, Shape, Limits)
   // list the links of the critical chain
@@ -95,6 +97,11 @@ fn perform(command: Command) {
         write(report.describe_run(run))
         write("\n" + savings)
       })
+    }
+    :survey(file, latencies, shape, limits) => {
+      run = emulate(file, latencies, shape, limits)
+      findings = report.describe_survey(run) catch e { fail bad_program(file, "{e}") }
+      io.with_stdout(write => write(findings))
     }
     :trace(file, span, latencies, shape, limits) => {
       run = emulate(file, latencies, shape, limits)

@@ -136,7 +136,7 @@ fn refusal(message: Str) -> CommandResult {
 }
 
 test "a damaged or runaway program gets a message, and no report" with scenarios {
-  command = each("run", "trace", "chain")
+  command = each("run", "survey", "trace", "chain")
   with_sample(() => {
     expect run_command("{command} sample.s")
       == refusal("sample.s: this isn't an assembled program, which would start with HELD")
@@ -332,9 +332,11 @@ test "with 17 memory slots, the 18th miss waits for the first" with scenarios {
 
 const gather: [u8] = embed "golden/gather.s"
 const gather_bigger: [u8] = embed "golden/gather.bigger.txt"
+const gather_survey: [u8] = embed "golden/gather.survey.txt"
 const clash: [u8] = embed "golden/clash.s"
 const clash_losses: [u8] = embed "golden/clash.losses.txt"
 const clash_slowest: [u8] = embed "golden/clash.slowest.txt"
+const clash_survey: [u8] = embed "golden/clash.survey.txt"
 
 // Runs a test's commands on a machine that has the source assembled as loop.bin.
 fn with_loop(source: [u8], scene: fn()) {
@@ -350,6 +352,8 @@ test "run tries the faster parts and then the bigger ones, alone and together" w
     expect run_command(
       "run loop.bin --bigger window=128 --faster memory=50 --bigger memory-slots=8"
     ) == CommandResult { stdout: gather_bigger.utf8_lossy() }
+    expect run_command("run loop.bin --window 128 --bigger window=100")
+      == misuse("--bigger would make window smaller")
   })
 }
 
@@ -414,6 +418,30 @@ test "--bigger takes only the five sizes, and --faster takes none of them" with 
       == misuse("--bigger has to be an integer")
     expect run_command("run sample.bin --faster window=1")
       == misuse("--faster has to be one of memory, multiply, cache, branch")
+  })
+}
+
+test "a survey finds the pair that helps only together" with scenarios {
+  with_loop(gather, () => {
+    expect run_command("survey loop.bin") == CommandResult { stdout: gather_survey.utf8_lossy() }
+  })
+}
+
+test "a survey stops doubling at a limit, and says if no pair does better together" with scenarios {
+  with_loop(clash, () => {
+    expect run_command("survey loop.bin --window 1024")
+      == CommandResult { stdout: clash_survey.utf8_lossy() }
+  })
+}
+
+test "a survey leaves out what the program printed, and takes no improvements" with scenarios {
+  with_sample(() => {
+    expect run_command("survey sample.bin").stdout.starts_with("5 instructions took 117 cycles")
+    for option in ["--faster memory=50", "--bigger window=128", "--window 1025"] {
+      result = run_command("survey sample.bin {option}")
+      expect result.exit_code == 2 and result.stdout == ""
+      expect result.stderr.contains(option.cut(' ').0)
+    }
   })
 }
 

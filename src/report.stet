@@ -1,9 +1,10 @@
-// Writes the report on a whole run.
+// Writes the reports on a whole run.
 import unicode { Align, format_table }
-import ./gains { Gain, Improvement, are_allowed }
+import ./gains { Gain, Improvement, Pair, are_allowed }
 import ./machine { Cause }
 import ./pipeline { Run }
 import ./profile { Profile, Tally }
+import ./survey { Survey }
 
 pub fn describe_run(run: Run) -> Text {
   profile = Profile(run)
@@ -18,9 +19,12 @@ pub fn describe_run(run: Run) -> Text {
 fn summary(run: Run) -> Text {
   var text = ""
   for number in run.printed { text.add("Printed {number}\n") }
+  text + length_line(run)
+}
+
+fn length_line(run: Run) -> Text {
   instructions = run.addresses.size.with_noun("instruction", "instructions")
-  text
-    + "{instructions} took {run.cycles.with_noun("cycle", "cycles")}, "
+  "{instructions} took {run.cycles.with_noun("cycle", "cycles")}, "
     + "in a graph of {run.graph.size.with_commas()} events.\n"
 }
 
@@ -93,25 +97,34 @@ fn mean(total: Int, count: Int) -> Text { (F64(total) / F64(count)).to_fixed(1) 
 pub fn describe_gains(run: Run, improvements: [Improvement]) -> Text {
   proved require are_allowed(run.latencies, run.shape, improvements)
 
-  // Each gain that's shown is measured on its machine's own graph.
+  // Each gain that's shown is measured on its machine's own graph, and each verdict is on those.
   claim before gains_section(_, found) {
     every gain in found { gain.is_measured(run) }
   }
 
-  claim before pairs_section(found, _) {
-    every gain in found { gain.is_measured(run) }
+  claim before pairs_section(_, pairs) {
+    every pair in pairs { pair.is_measured(run) }
   }
 
   // Faster parts alone never lose.
   claim before gains_section(_, found) { only_sizes_lose(found) }
-  claim before pairs_section(found, _) { only_sizes_lose(found) }
-
-  // A pair's gain is weighed against the run as it was, before any improvement.
-  claim before gains.interaction(_, _, _, cycles) { cycles == run.cycles }
 
   found = gains.predict(run, gains.combinations(improvements))
   if improvements.size < 2 { return gains_section(run, found) }
-  gains_section(run, found) + "\n" + pairs_section(found, run.cycles)
+  gains_section(run, found)
+    + "\n"
+    + pairs_section("How the pairs interact, in cycles saved.", gains.pairs(found, run.cycles))
+}
+
+pub fn describe_survey(run: Run) -> Text {
+  found = Survey(run)
+  pairs = if found.better_together.is_empty() {
+    "No pair does better together.\n"
+  } else {
+    pairs_section("The pairs that do better together, in cycles saved.", found.better_together)
+  }
+
+  [length_line(run), gains_section(run, found.singles), pairs].join("\n")
 }
 
 pub spec fn only_sizes_lose(found: [Gain]) -> Bool {
@@ -151,50 +164,34 @@ fn gains_section(run: Run, found: [Gain]) -> Text {
   )
 }
 
-fn pairs_section(found: [Gain], run_cycles: Int) -> Text {
-  // A verdict is on a pair's own measured gain, beside what each of the two was measured to save.
-  claim before gains.interaction(first_saves, second_saves, both, _) {
-    any pair in found {
-      pair.improvements.size == 2
-        and pair.saved == both
-        and found.any(
-          one => one.improvements == [pair.improvements[0]] and one.saved == first_saves
-        )
-        and found.any(
-          one => one.improvements == [pair.improvements[1]] and one.saved == second_saves
-        )
-    }
-  }
-
-  var rows = List<List<Text>>()
-  for gain in found {
-    [first, second] = gain.improvements[..] else continue
-    (first_saves, second_saves) = (gains.saved_by(found, [first]), gains.saved_by(found, [second]))
-    verdict = match gains.interaction(first_saves, second_saves, gain.saved, run_cycles) {
+fn pairs_section(heading: Str, pairs: [Pair]) -> Text {
+  rows = pairs.map(pair => {
+    (first, second) = (name_of(pair.first), name_of(pair.second))
+    verdict = match pair.verdict {
       :slower => "slower"
       :no_help => "no help"
       :too_little => "too little to matter"
-      :first_is_enough => "{name_of(first)} alone is enough"
-      :second_is_enough => "{name_of(second)} alone is enough"
+      :first_is_enough => "{first} alone is enough"
+      :second_is_enough => "{second} alone is enough"
       :only_together => "HELP ONLY TOGETHER"
-      :first_uncovers_second => "{name_of(second)} helps only after {name_of(first)}"
-      :second_uncovers_first => "{name_of(first)} helps only after {name_of(second)}"
+      :first_uncovers_second => "{second} helps only after {first}"
+      :second_uncovers_first => "{first} helps only after {second}"
       :better_together => "better together"
       :independent => "independent"
       :overlapping => "overlapping"
     }
 
-    rows.push(row([
-      joined_names(gain),
-      first_saves.with_commas(),
-      second_saves.with_commas(),
-      gain.saved.with_commas(),
+    row([
+      "{first} + {second}",
+      pair.first_saves.with_commas(),
+      pair.second_saves.with_commas(),
+      pair.both_save.with_commas(),
       verdict,
-    ]))
-  }
+    ])
+  })
 
   section(
-    "How the pairs interact, in cycles saved.",
+    heading,
     [("pair", :left), ("first", :right), ("second", :right), ("both", :right), ("verdict", :left)],
     rows,
   )
