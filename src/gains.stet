@@ -2,7 +2,7 @@
 // a graph's links, but bigger ones change which links there are, so they need a new graph.
 import parallel
 import ./graph { Costs, Event, end_of, length_of, time_of }
-import ./machine { Latencies, Latency, Shape, max_cache_lines, max_window }
+import ./machine { Cause, Latencies, Latency, Shape, max_cache_lines, max_window }
 import ./pipeline { Run }
 
 // The parts of the machine that can be made faster.
@@ -145,6 +145,8 @@ pub fn enlarged(base: Shape, improvements: [Improvement]) -> Shape {
     }
   }
 
+  claim if improvements.all(one => one is :faster(_, _)) { result == base }
+
   Shape {
     width: asked_size(:width, improvements) else base.width,
     window: asked_size(:window, improvements) else base.window,
@@ -155,6 +157,9 @@ pub fn enlarged(base: Shape, improvements: [Improvement]) -> Shape {
 }
 
 fn asked_latency(part: Part, improvements: [Improvement]) -> Latency? {
+  claim (result is none) == not improvements.any(one => one is :faster(named, _) and named == part)
+  claim if result is some(latency) { improvements.has(:faster(part, latency)) }
+
   for one in improvements {
     if one is :faster(named, latency) and named == part { return latency }
   }
@@ -163,6 +168,10 @@ fn asked_latency(part: Part, improvements: [Improvement]) -> Latency? {
 }
 
 fn asked_size(resource: Resource, improvements: [Improvement]) -> Int? {
+  claim (result is none)
+    == not improvements.any(one => one is :bigger(named, _) and named == resource)
+  claim if result is some(size) { improvements.has(:bigger(resource, size)) }
+
   for one in improvements {
     if one is :bigger(named, size) and named == resource { return size }
   }
@@ -209,6 +218,12 @@ pub spec fn Gain.is_measured(self, run: Run) -> Bool {
   }
 }
 
+pub spec fn are_only_faster(base: Latencies, improvements: [Improvement]) -> Bool {
+  every one in improvements {
+    one is :faster(part, latency) and latency <= part.latency(base)
+  }
+}
+
 pub fn predict(run: Run, choices: [List<Improvement>]) -> List<Gain> {
   claim if succeeds { result.size == choices.size }
   claim if succeeds {
@@ -218,17 +233,15 @@ pub fn predict(run: Run, choices: [List<Improvement>]) -> List<Gain> {
   // Making parts faster never makes the run slower.
   claim if succeeds {
     every gain in result {
-      if gain.improvements.all(one => {
-        one is :faster(part, latency) and latency <= part.latency(run.latencies)
-      }) {
-        gain.saved >= 0
-      }
+      if are_only_faster(run.latencies, gain.improvements) { gain.saved >= 0 }
     }
   }
 
   // The shapes take turns, since each one's graph needs a third as much memory as a whole report.
   var found = List<Gain>()
   for shape, group in choices.group_by(choice => enlarged(run.shape, choice)) {
+    invariant every gain in found { gain.is_measured(run) }
+
     if shape == run.shape {
       found.append(measure(run, run.graph, group))
     } else {
@@ -237,21 +250,57 @@ pub fn predict(run: Run, choices: [List<Improvement>]) -> List<Gain> {
     }
   }
 
+  prove every gain in found {
+    if are_only_faster(run.latencies, gain.improvements) { gain.saved >= 0 }
+  } by {
+    faster_parts_never_lose(run, gain.improvements)
+  }
+
   choices.map(choice => Gain { improvements: choice, saved: saved_by(found, choice) })
 }
 
 // Compares the run with a graph, at each choice's latencies.
 fn measure(run: Run, events: [Event], choices: [List<Improvement>]) -> List<Gain> {
+  claim result.size == choices.size
+  claim every at, gain in result {
+    gain.improvements == choices[at]
+      and gain.saved == run.cycles - length_of(events, improved(run.latencies, choices[at]).costs())
+  }
+
   parallel.map(choices, improvements => {
     after = improved(run.latencies, improvements).costs()
-    proof shorter_links_never_lose(events, after, run.latencies.costs(), events.size)
     Gain { improvements, saved: run.cycles - graph.run_length(events, after) }
   })
 }
 
 fn saved_by(found: [Gain], improvements: [Improvement]) -> Int {
+  claim found.any(gain => gain.improvements == improvements and gain.saved == result)
+
   gain = found.first_where(gain => gain.improvements == improvements)
   gain?.saved else panic("each choice that's looked up was measured")
+}
+
+proof fn faster_parts_never_lose(run: Run, improvements: [Improvement]) {
+  require are_only_faster(run.latencies, improvements)
+  claim length_of(run.graph, improved(run.latencies, improvements).costs()) <= run.cycles
+
+  after = improved(run.latencies, improvements)
+  prove every part: Part { part.latency(after) <= part.latency(run.latencies) }
+  lower_latencies_shorten_links(after, run.latencies)
+  shorter_links_never_lose(run.graph, after.costs(), run.latencies.costs(), run.graph.size)
+}
+
+proof fn lower_latencies_shorten_links(low: Latencies, high: Latencies) {
+  require every part: Part { part.latency(low) <= part.latency(high) }
+  claim every kind in 0..graph.kind_count { low.costs()[kind] <= high.costs()[kind] }
+
+  prove Part.memory.latency(low) <= Part.memory.latency(high)
+  prove Part.cache.latency(low) <= Part.cache.latency(high)
+  prove Part.multiply.latency(low) <= Part.multiply.latency(high)
+  prove Part.branch.latency(low) <= Part.branch.latency(high)
+  prove every kind in 0..Cause.all.size {
+    low.costs()[Cause.all[kind].kind()] <= high.costs()[Cause.all[kind].kind()]
+  }
 }
 
 proof fn shorter_links_never_lose(events: [Event], short: Costs, long: Costs, count: Int) {
@@ -283,6 +332,19 @@ pub spec fn Pair.is_measured(self, run: Run) -> Bool {
 
 // Judges each pair among the gains, in order, for a run that takes `cycles` without any of them.
 pub fn pairs(found: [Gain], cycles: Int) -> List<Pair> {
+  claim every pair in result {
+    found.has(Gain { improvements: [pair.first], saved: pair.first_saves })
+      and found.has(Gain { improvements: [pair.second], saved: pair.second_saves })
+      and found.has(Gain { improvements: [pair.first, pair.second], saved: pair.both_save })
+      and pair.verdict == interaction(pair.first_saves, pair.second_saves, pair.both_save, cycles)
+  }
+
+  claim every gain in found {
+    if gain.improvements.size == 2 {
+      result.any(pair => pair.first == gain.improvements[0] and pair.second == gain.improvements[1])
+    }
+  }
+
   var judged = List<Pair>()
   for gain in found {
     [first, second] = gain.improvements[..] else continue

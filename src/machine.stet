@@ -69,6 +69,7 @@ pub fn Latencies.cycles(self, cause: Cause) -> u32 {
 
 pub fn Latencies.costs(self) -> Costs {
   claim every cause: Cause { result[cause.kind()] == @cycles(cause) }
+  claim every unused in Cause.all.size..graph.kind_count { result[unused] == 0 }
 
   var costs: Costs = [0; graph.kind_count]
   for cause in Cause.all { costs[cause.kind()] = @cycles(cause) }
