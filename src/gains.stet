@@ -190,14 +190,50 @@ pub fn combinations(improvements: [Improvement]) -> List<List<Improvement>> {
   found
 }
 
+// Whether both are among the improvements, in this order.
+pub spec fn is_pair_of(
+  improvements: [Improvement],
+  first: Improvement,
+  second: Improvement,
+) -> Bool {
+  any later in 0..improvements.size {
+    any earlier in 0..later {
+      improvements[earlier] == first and improvements[later] == second
+    }
+  }
+}
+
 pub fn singles_and_pairs(improvements: [Improvement]) -> List<List<Improvement>> {
   claim every choice in result {
     every one in choice { improvements.has(one) }
   }
 
+  claim every one in improvements { result.has([one]) }
+  claim every choice in result {
+    choice.size == 1 or choice.size == 2 and is_pair_of(improvements, choice[0], choice[1])
+  }
+
+  claim every later in 0..improvements.size {
+    every earlier in 0..later { result.has([improvements[earlier], improvements[later]]) }
+  }
+
   var found: List<List<Improvement>> = improvements.map(improvement => [improvement])
   for at, first in improvements {
-    for second in improvements[at + 1..] { found.push([first, second]) }
+    invariant every later in 0..improvements.size {
+      every earlier in 0..min(at, later) { found.has([improvements[earlier], improvements[later]]) }
+    }
+
+    for next in at + 1..improvements.size {
+      invariant every later in 0..improvements.size {
+        every earlier in 0..later {
+          if earlier < at or earlier == at and later < next {
+            found.has([improvements[earlier], improvements[later]])
+          }
+        }
+      }
+
+      found.push([first, improvements[next]])
+    }
   }
 
   found
