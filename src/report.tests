@@ -1,3 +1,4 @@
+import tasks
 import ./assembler
 import ./code
 import ./machine { Latencies, Shape }
@@ -64,6 +65,18 @@ test "a survey with several better pairs agrees with run" {
   program = assembler.assemble(tour.utf8_lossy())
   run = pipeline.emulate(program, small_memory, shape, Latencies { memory: 20 })
   expect expect_survey_to_match_run(run) > 2
+}
+
+test "many sizes take little memory, since only one of their graphs is kept at a time" {
+  // These 20,002 instructions make a graph of half a megabyte, and there are 15 or 16 more shapes.
+  program = assembler.assemble("set r1, 10000\nagain: sub r1, r1, 1\nbne r1, r0, again\nhalt")
+  is_survey = each(true, false)
+  text = tasks.isolated(limits: tasks.Limits { memory: 3 << 20 }, () => {
+    run = pipeline.emulate(program, small_memory, Shape {}, Latencies {})
+    if is_survey { describe_survey(run) } else { describe_gains(run, gains.doubled(run.shape)) }
+  })
+
+  expect text.contains("  cache-lines, from 512 to 1024  ")
 }
 
 test "the shortest run can be reported" {

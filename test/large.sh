@@ -18,10 +18,21 @@ for name in together sieve; do
   # The prediction is what the faster machine really takes.
   "$PROGRAM" run "$name.bin" --memory 50 --multiply 5 --faster branch=12 > faster.txt
   expect_line "$name.txt" "^  memory \+ multiply +$(cycles_in faster.txt) "
+
+  # So is the prediction for a bigger machine, and for one that's faster too.
+  "$PROGRAM" run "$name.bin" --bigger window=1024 --bigger cache-lines=16777216 --faster memory=50 \
+    > better.txt
+  "$PROGRAM" run "$name.bin" --window 1024 --cache-lines 16777216 > bigger.txt
+  "$PROGRAM" run "$name.bin" --window 1024 --cache-lines 16777216 --memory 50 > both.txt
+  expect_line better.txt "^  window \+ cache-lines +$(cycles_in bigger.txt) "
+  expect_line better.txt "^  memory \+ window \+ cache-lines +$(cycles_in both.txt) "
 done
 
 expect_line sieve.txt '^Printed 78498$'
 expect_line together.txt '^  memory \+ multiply +0 +2 +5,000,000  HELP ONLY TOGETHER$'
+
+"$PROGRAM" survey together.bin > survey.txt
+expect_line survey.txt '^  memory \+ multiply +0 +2 +5,000,000  HELP ONLY TOGETHER$'
 
 # Both listings end with the print, in the run's last cycle.
 "$PROGRAM" trace together.bin --from 2100000 > trace.txt
