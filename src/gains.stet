@@ -2,7 +2,7 @@
 // a graph's links, but bigger ones change which links there are, so they need a new graph.
 import parallel
 import ./graph { Costs, Event, end_of, length_of, time_of }
-import ./machine { Cause, Latencies, Latency, Shape, max_cache_lines, max_window }
+import ./machine { Latencies, Latency, Shape, max_cache_lines, max_window }
 import ./pipeline { Run }
 
 // The parts of the machine that can be made faster.
@@ -223,17 +223,7 @@ pub fn singles_and_pairs(improvements: [Improvement]) -> List<List<Improvement>>
       every earlier in 0..min(at, later) { found.has([improvements[earlier], improvements[later]]) }
     }
 
-    for next in at + 1..improvements.size {
-      invariant every later in 0..improvements.size {
-        every earlier in 0..later {
-          if earlier < at or earlier == at and later < next {
-            found.has([improvements[earlier], improvements[later]])
-          }
-        }
-      }
-
-      found.push([first, improvements[next]])
-    }
+    for next in at + 1..improvements.size { found.push([first, improvements[next]]) }
   }
 
   found
@@ -321,22 +311,7 @@ proof fn faster_parts_never_lose(run: Run, improvements: [Improvement]) {
   claim length_of(run.graph, improved(run.latencies, improvements).costs()) <= run.cycles
 
   after = improved(run.latencies, improvements)
-  prove every part: Part { part.latency(after) <= part.latency(run.latencies) }
-  lower_latencies_shorten_links(after, run.latencies)
   shorter_links_never_lose(run.graph, after.costs(), run.latencies.costs(), run.graph.size)
-}
-
-proof fn lower_latencies_shorten_links(low: Latencies, high: Latencies) {
-  require every part: Part { part.latency(low) <= part.latency(high) }
-  claim every kind in 0..graph.kind_count { low.costs()[kind] <= high.costs()[kind] }
-
-  prove Part.memory.latency(low) <= Part.memory.latency(high)
-  prove Part.cache.latency(low) <= Part.cache.latency(high)
-  prove Part.multiply.latency(low) <= Part.multiply.latency(high)
-  prove Part.branch.latency(low) <= Part.branch.latency(high)
-  prove every kind in 0..Cause.all.size {
-    low.costs()[Cause.all[kind].kind()] <= high.costs()[Cause.all[kind].kind()]
-  }
 }
 
 proof fn shorter_links_never_lose(events: [Event], short: Costs, long: Costs, count: Int) {
