@@ -256,7 +256,8 @@ pub fn predict(run: Run, choices: [List<Improvement>]) -> List<Gain> {
     every at, gain in result { gain.improvements == choices[at] and gain.is_measured(run) }
   }
 
-  // Making parts faster never makes the run slower.
+  // Making parts faster can always be measured, and never makes the run slower.
+  claim if every choice in choices { are_only_faster(run.latencies, choice) } { succeeds }
   claim if succeeds {
     every gain in result {
       if are_only_faster(run.latencies, gain.improvements) { gain.saved >= 0 }
