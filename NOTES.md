@@ -1,7 +1,9 @@
 # Notes
 
 ## Open questions
-None.
+- Should `--first` report on a program that runs away or faults after its Nth instruction? The
+  ticket's "as if it had ended" suggests so, but rule 6 forbids a report, and the ticket doesn't name
+  that rule. So such a program gets the same message as without `--first`.
 
 ## Rules that must always hold
 1. The critical chain is exactly as long as the emulated run, and no chain is longer.
@@ -21,6 +23,12 @@ None.
    their sum.
 10. On 30 million instructions and the default machine, neither a survey nor `run` with all five
     sizes needs over a quarter more memory than a plain `run`.
+11. With `--first N`, every cycle count, slack and gain that's shown is exactly that of a run of just
+    the first N instructions. Each faster or bigger machine is measured on those same N.
+12. The output begins with "Cut off after …" exactly when the program doesn't halt within N
+    instructions, counting the `halt`. Otherwise `--first` changes nothing.
+13. With `--first 100000` and the default machine, no command needs over 100 MB, even where the
+    whole run has 30 million instructions.
 
 ## Other rules
 - An instruction's slack is that of its execution: it could start, or finish, that much later.
@@ -55,6 +63,8 @@ None.
 - A run that faults shows its message alone, without what it had printed.
 - A run stops with a fault after 30 million instructions, which `--max-instructions` changes. A
   program that runs away or faults needs no more memory at a higher limit.
+- `--max-instructions` limits the whole run, even with `--first`.
+- `--first` refuses a number that doesn't fit in 64 bits with a sign.
 - A program is refused if it has more than 4,294,967,295 instructions, and a run faults if it goes
   on past 2^62 cycles. Those are the limits of an address and of the cycle count.
 - A byte program has no checksum, so a changed byte that leaves it valid gets no warning.
