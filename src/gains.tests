@@ -2,6 +2,7 @@ import ./assembler { assemble }
 import ./clocked
 import ./machine { Shape }
 import ./pipeline { emulate }
+import ./processor { Positive, Step }
 import ./sample_runs { Cycles, Few, Sample, small_memory, steps_of }
 
 const base = Latencies { memory: 96, cache: 4, multiply: 100 }
@@ -30,7 +31,7 @@ test "stalls in a row overlap, if something else is nearly as slow" {
 }
 
 // Makes the improvements by hand, and counts the cycles of a clocked machine.
-fn clocked_cycles(sample: Sample, improvements: [Improvement]) -> Int {
+fn clocked_cycles(sample: Sample, steps: [Step], improvements: [Improvement]) -> Int {
   var latencies = sample.latencies(), shape = sample.shape()
   for improvement in improvements {
     match improvement {
@@ -46,20 +47,30 @@ fn clocked_cycles(sample: Sample, improvements: [Improvement]) -> Int {
     }
   }
 
-  clocked.cycle_count(steps_of(sample.program()), shape, latencies)
+  clocked.cycle_count(steps, shape, latencies)
 }
 
-fn expect_exact_gains(sample: Sample, improvements: [Improvement]) {
-  before = clocked_cycles(sample, [])
+fn expect_exact_gains(sample: Sample, improvements: [Improvement], first: Positive? = none) {
+  var steps = steps_of(sample.program())
+  if first is some(count) { steps.truncate(count) }
+  run = if first is some(count) { sample.run_first(count) } else { sample.run() }
+
+  before = clocked_cycles(sample, steps, [])
   choices = combinations(improvements)
-  expect predict(sample.run(), choices) == choices.map(choice => {
-    Gain { improvements: choice, saved: before - clocked_cycles(sample, choice) }
+  expect predict(run, choices) == choices.map(choice => {
+    Gain { improvements: choice, saved: before - clocked_cycles(sample, steps, choice) }
   })
 }
 
 fn cut_by(sample: Sample, cuts: [Cycles; 4]) -> List<Improvement> {
   Part.all.map(part => {
     Improvement.faster(part, u16(max(Int(part.latency(sample.latencies())) - cuts[Int(part)], 0)))
+  })
+}
+
+fn grown_by(sample: Sample, growth: [Few; 5]) -> List<Improvement> {
+  Resource.all.map(resource => {
+    Improvement.bigger(resource, resource.size(sample.shape()) + growth[Int(resource)] - 1)
   })
 }
 
@@ -72,11 +83,16 @@ test "a gain or a loss is what a bigger and faster clocked machine saves" (
   cuts: [Cycles; 4],
   growth: [Few; 5],
 ) {
-  sizes = Resource.all.map(resource => {
-    Improvement.bigger(resource, resource.size(sample.shape()) + growth[Int(resource)] - 1)
-  })
+  expect_exact_gains(sample, cut_by(sample, cuts) + grown_by(sample, growth))
+}
 
-  expect_exact_gains(sample, cut_by(sample, cuts) + sizes)
+test "each machine is measured on the same first instructions" (
+  sample: Sample,
+  cuts: [Cycles; 4],
+  growth: [Few; 5],
+  pick: u16,
+) {
+  expect_exact_gains(sample, cut_by(sample, cuts) + grown_by(sample, growth), sample.cut_at(pick))
 }
 
 test "a bigger window brings back a dependency that the smaller one hid" {

@@ -36,6 +36,25 @@ test "a program's graph is the same at any latencies" (sample: Sample, other: La
   expect emulate(sample.program(), small_memory, sample.shape(), other).graph == sample.run().graph
 }
 
+test "the first instructions are timed as if a clocked machine had no others" (
+  sample: Sample,
+  pick: u16,
+) {
+  first = sample.cut_at(pick)
+  steps = copy steps_of(sample.program())[..first]
+  run = sample.run_first(first)
+  expected = clocked.event_times(steps, sample.shape(), sample.latencies())
+  expect graph.earliest_times(run.graph, sample.latencies().costs()) == expected
+  expect run.cycles == expected.max()
+  expect run.addresses == steps.map(step => step.address)
+  expect run.printed == steps.filter_map(step => step.printed)
+}
+
+test "the first instructions end with their latest completion, which needn't be the last one's" {
+  program = assemble("load r1, r0, 0\nset r2, 1\nmul r1, r1, 3\nhalt")
+  expect emulate(program, Limits { ..small_memory, first: 2 }, Shape {}, Latencies {}).cycles == 105
+}
+
 test "the widest windows fill up, and their oldest instructions still count" {
   // The last add is just inside or just outside the window of the load that it needs.
   gap = each(max_window - 2, max_window - 1, max_window)
@@ -116,4 +135,21 @@ test "a fault takes little memory, however long the run before it" (sample: Samp
   }
 
   expect fault_in_little_memory(program, sample.shape()) == expected
+}
+
+test "a fault is found whether it's among the first instructions or after them" {
+  (ending, expected) = each(
+    ("again: jump again", Fault.too_long(100)),
+    ("print r0", Fault.ran_off_the_end),
+    ("load r1, r0, 64\nhalt", Fault.outside_memory(2, 64)),
+  )
+
+  program = assemble("set r1, 1\nprint r1\n{ending}")
+  limits = Limits { memory_words: 64, max_instructions: 100, first: each(1, 2, 3, 4, 100, 101) }
+  _ = emulate(program, limits, Shape {}, Latencies {}) catch fault {
+    expect fault == expected
+    return
+  }
+
+  panic("a program that doesn't halt was recorded")
 }

@@ -5,10 +5,12 @@ import cli
 import ./code { Instruction, register_count }
 
 pub type MemoryWords = Int where 0 <= it <= 1 << 28
+pub type Positive = Int where it >= 1
 
 pub data Limits {
   memory_words: MemoryWords = 1 << 20,  // how many 64-bit words of memory there are
   max_instructions: Size = 30_000_000,  // give up on a program that runs longer than this
+  first: Positive? = none,  // describe the run as if it had ended after this many instructions
 }
 
 pub Limits is cli.Cli
@@ -42,18 +44,18 @@ pub Fault is Shown {
   }
 }
 
-// Fails with the program's fault, if it has one. However long that takes, it keeps nothing but the
-// program's own memory.
+// Fails with the program's fault, if it has one, even after the first instructions. However long
+// that takes, it keeps nothing but the program's own memory.
 pub fn check_halts(program: [Instruction], limits: Limits) {
-  execute(program, limits, _ => {})
+  execute(program, Limits { ..limits, first: none }, _ => {})
 }
 
-// Calls `visit` for each instruction that runs, up to the halt.
+// Calls `visit` for each instruction that runs, up to the halt or the end of `limits.first`.
 pub inline fn execute<E>(program: [Instruction], limits: Limits, visit: fn(Step) fails E) {
   var registers = [0; register_count], memory = List.filled(limits.memory_words, 0)
   var address: u32 = 0
 
-  for _ in 0..limits.max_instructions {
+  for number in 0..limits.max_instructions {
     instruction = program.get(address) else fail Fault.ran_off_the_end
     a = registers[instruction.a]
     b = registers[instruction.b]
@@ -88,7 +90,7 @@ pub inline fn execute<E>(program: [Instruction], limits: Limits, visit: fn(Step)
     registers[instruction.d] = value
     registers[0] = 0
     visit(Step { address, instruction, word, is_taken, printed })
-    if instruction.op is :halt { return }
+    if instruction.op is :halt or limits.first == number + 1 { return }
     address = if is_taken { u32(instruction.number) } else { address + 1 }
   }
 

@@ -3,7 +3,7 @@ import ./assembler { assemble }
 import ./code { Instruction, Op }
 import ./machine { Latencies, Shape }
 import ./pipeline { Run }
-import ./processor { Limits, Step }
+import ./processor { Limits, Positive, Step }
 
 pub const small_memory = Limits { memory_words: 64 }
 
@@ -72,6 +72,13 @@ pub fn Sample.latencies(self) -> Latencies {
 
 pub fn Sample.run(self) -> Run {
   pipeline.emulate(@program(), small_memory, @shape(), @latencies())
+}
+
+// A number of instructions from one to all that the sample runs, chosen by `pick`.
+pub fn Sample.cut_at(self, pick: u16) -> Positive { Int(pick) % steps_of(@program()).size + 1 }
+
+pub fn Sample.run_first(self, first: Positive) -> Run {
+  pipeline.emulate(@program(), Limits { ..small_memory, first }, @shape(), @latencies())
 }
 
 pub fn steps_of(program: [Instruction], limits: Limits = small_memory) -> List<Step> {
