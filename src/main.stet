@@ -94,6 +94,7 @@ fn perform(command: Command) {
       // This may run the program again, and a run that faults shows its message alone.
       savings = report.describe_gains(run, improvements) catch e { fail bad_program(file, "{e}") }
       io.with_stdout(write => {
+        write(report.cut_off_line(run))
         write(report.describe_run(run))
         write("\n" + savings)
       })
@@ -101,15 +102,21 @@ fn perform(command: Command) {
     :survey(file, latencies, shape, limits) => {
       run = emulate(file, latencies, shape, limits)
       findings = report.describe_survey(run) catch e { fail bad_program(file, "{e}") }
-      io.with_stdout(write => write(findings))
+      io.with_stdout(write => write(report.cut_off_line(run) + findings))
     }
     :trace(file, span, latencies, shape, limits) => {
       run = emulate(file, latencies, shape, limits)
-      io.with_stdout(write => listings.trace(run, span, write))
+      io.with_stdout(write => {
+        write(report.cut_off_line(run))
+        listings.trace(run, span, write)
+      })
     }
     :chain(file, span, latencies, shape, limits) => {
       run = emulate(file, latencies, shape, limits)
-      io.with_stdout(write => listings.chain(run, span, write))
+      io.with_stdout(write => {
+        write(report.cut_off_line(run))
+        listings.chain(run, span, write)
+      })
     }
   }
 }

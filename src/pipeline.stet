@@ -44,6 +44,9 @@ pub fn Run.schedule(self) -> Schedule {
   Schedule(@graph, @latencies.costs())
 }
 
+// Whether the program goes on after the instructions that were recorded.
+pub fn Run.is_cut_off(self) -> Bool { @program[@addresses[@addresses.size - 1]].op is not :halt }
+
 pub fn emulate(program: [Instruction], limits: Limits, shape: Shape, latencies: Latencies) -> Run {
   proved require is_valid_program(program)
   claim if succeeds {

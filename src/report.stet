@@ -6,6 +6,12 @@ import ./pipeline { Run }
 import ./profile { Profile, Tally }
 import ./survey { Survey }
 
+// Each command's output begins with this, so that nobody takes the start of a run for all of it.
+pub fn cut_off_line(run: Run) -> Text {
+  if not run.is_cut_off() { return "" }
+  "Cut off after {instruction_count(run)}.\n"
+}
+
 pub fn describe_run(run: Run) -> Text {
   profile = Profile(run)
   [
@@ -23,9 +29,12 @@ fn summary(run: Run) -> Text {
 }
 
 fn length_line(run: Run) -> Text {
-  instructions = run.addresses.size.with_noun("instruction", "instructions")
-  "{instructions} took {run.cycles.with_noun("cycle", "cycles")}, "
+  "{instruction_count(run)} took {run.cycles.with_noun("cycle", "cycles")}, "
     + "in a graph of {run.graph.size.with_commas()} events.\n"
+}
+
+fn instruction_count(run: Run) -> Text {
+  run.addresses.size.with_noun("instruction", "instructions")
 }
 
 fn chain_section(run: Run, profile: Profile) -> Text {
