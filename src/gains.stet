@@ -272,7 +272,7 @@ pub fn predict(run: Run, choices: [List<Improvement>]) -> List<Gain> {
     if shape == run.shape {
       found.append(measure(run, run.graph, group))
     } else {
-      bigger = pipeline.emulate(run.program, run.limits, shape, run.latencies)
+      bigger = run.with_shape(shape)
       found.append(measure(run, bigger.graph, group))
     }
   }

@@ -56,9 +56,6 @@ pub fn emulate(program: [Instruction], limits: Limits, shape: Shape, latencies: 
       and result.latencies == latencies
   }
 
-  // Dependencies are found for the machine that was asked for. proofs/hazards.stet has their rules.
-  claim before Hazards.new(modeled, _, words) { modeled == shape and words == limits.memory_words }
-
   // Whatever the program does, it halts within the limit or gets a fault.
   claim never panics
   claim terminates
@@ -66,6 +63,18 @@ pub fn emulate(program: [Instruction], limits: Limits, shape: Shape, latencies: 
 
   // Recording a runaway could fill the computer's memory before it reached the limit.
   processor.check_halts(program, limits)
+  record(program, limits, shape, latencies)
+}
+
+// Records the same instructions on a machine of other sizes. The program is known to halt, so this
+// doesn't run the part that was cut off.
+pub fn Run.with_shape(self, shape: Shape) -> Run { record(@program, @limits, shape, @latencies) }
+
+fn record(program: [Instruction], limits: Limits, shape: Shape, latencies: Latencies) -> Run {
+  proved require is_valid_program(program)
+
+  // Dependencies are found for the machine that was asked for. proofs/hazards.stet has their rules.
+  claim before Hazards.new(modeled, _, words) { modeled == shape and words == limits.memory_words }
 
   var hazards = Hazards(shape, program.size, limits.memory_words)
   var pipeline = Pipeline { width: shape.width, window: shape.window, latencies }

@@ -55,6 +55,12 @@ test "the first instructions end with their latest completion, which needn't be 
   expect emulate(program, Limits { ..small_memory, first: 2 }, Shape {}, Latencies {}).cycles == 105
 }
 
+test "a run with another shape is what that machine records" (sample: Sample, pick: u16) {
+  limits = Limits { ..small_memory, first: sample.cut_at(pick) }
+  run = emulate(sample.program(), limits, Shape {}, sample.latencies())
+  expect run.with_shape(sample.shape()) == sample.run_first(sample.cut_at(pick))
+}
+
 test "the widest windows fill up, and their oldest instructions still count" {
   // The last add is just inside or just outside the window of the load that it needs.
   gap = each(max_window - 2, max_window - 1, max_window)
