@@ -94,7 +94,7 @@ fn Span.footer(self, run: Run) -> Text {
 // Each row has an instruction, some numbers of cycles, and a remark.
 type Listing {
   addresses: [u32],
-  assembly: List<Text>,
+  assembly: List<Text>,  // By address. It's empty for an instruction that never ran.
   number_width: Size,
   address_width: Size,
   assembly_width: Size,
@@ -102,12 +102,17 @@ type Listing {
 }
 
 fn Listing.new(run: Run) -> Listing {
-  assembly = run.program.map(instruction => instruction.assembly())
+  var assembly: List<Text> = List.filled(run.program.size, "")
+  for address in run.addresses {
+    if assembly[address].is_empty() { assembly[address] = run.program[address].assembly() }
+  }
+
+  widest = run.program.map(instruction => instruction.assembly().size).max() else 0
   Listing {
     addresses: run.addresses,
     number_width: "{run.addresses.size - 1}".size,
     address_width: max("{run.program.size - 1}".size, "address".size),
-    assembly_width: max(assembly.map(text => text.size).max() else 0, "instruction".size),
+    assembly_width: max(widest, "instruction".size),
     cycle_width: max("{run.cycles}".size, "slack".size),
     assembly,
   }

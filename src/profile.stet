@@ -16,6 +16,7 @@ fn Tally.add(edit self, cycles: Int) {
 
 // The totals over every run of the instruction at one address.
 pub data Site {
+  address: Size,
   runs: Int = 0,
   chain_cycles: Int = 0,
   least_slack: Int = Int.max_value(),
@@ -28,11 +29,13 @@ pub fn Site.main_cause(self) -> Cause? {
   Cause.all.filter(cause => @waited[cause.kind()] > 0).max_by(cause => @waited[cause.kind()])
 }
 
-// The arrays have an item for each kind of link, and `sites` has one for each address.
+// The arrays have an item for each kind of link, and `sites` has one for each address that ran, in
+// order. So a large program costs little, if little of it runs.
 pub data Profile {
   chain: [Tally; kind_count] = [Tally {}; kind_count],
   waits: [Tally; kind_count] = [Tally {}; kind_count],
-  sites: List<Site>,
+  sites: List<Site> = [],
+  places: List<u32> = [],  // Where each address that ran is in `sites`.
 }
 
 // Whether delaying one of the executions at this address would lengthen the run.
@@ -65,9 +68,23 @@ pub fn Profile.new(run: Run) -> Profile {
   }
 
   schedule = run.schedule()
-  var profile = Profile { sites: List.filled(run.program.size, Site {}) }
+  var profile = Profile.blank(run)
   profile.add_chain(run, schedule)
   profile.add_instructions(run, schedule)
+  profile
+}
+
+fn Profile.blank(run: Run) -> Profile {
+  var has_run = List.filled(run.program.size, false)
+  for address in run.addresses { has_run[address] = true }
+
+  var profile = Profile { places: List.filled(run.program.size, 0) }
+  for address in 0..run.program.size {
+    if not has_run[address] { continue }
+    profile.places[address] = u32(profile.sites.size)
+    profile.sites.push(Site { address })
+  }
+
   profile
 }
 
@@ -82,7 +99,8 @@ fn Profile.add_chain(edit self, run: Run, schedule: Schedule) {
   schedule.critical_chain().each_link((link, event) => {
     cycles = link.cost(schedule.costs)
     @chain[link.kind()].add(cycles)
-    @sites[run.addresses[instruction_of(event - link.distance())]].chain_cycles += cycles
+    address = run.addresses[instruction_of(event - link.distance())]
+    @sites[@places[address]].chain_cycles += cycles
   })
 }
 
@@ -108,7 +126,7 @@ fn Profile.add_instructions(edit self, run: Run, schedule: Schedule) {
   slacks = slack.slacks(schedule)
   for number, address in run.addresses {
     spare = slacks[Stage.execution.event_of(number)]
-    edit site = @sites[address]
+    edit site = @sites[@places[address]]
     site.runs += 1
     site.least_slack = min(site.least_slack, spare)
     site.total_slack += spare
@@ -120,5 +138,5 @@ fn Profile.add_instructions(edit self, run: Run, schedule: Schedule) {
 
 fn Profile.add_wait(edit self, address: u32, wait: Wait) {
   @waits[wait.cause.kind()].add(wait.cycles)
-  @sites[address].waited[wait.cause.kind()] += wait.cycles
+  @sites[@places[address]].waited[wait.cause.kind()] += wait.cycles
 }

@@ -57,7 +57,9 @@ test "each total is the sum of its own rows, at any latencies" (sample: Sample, 
       == tally_of(all_waits.filter(wait => wait.cause == cause).map(wait => wait.cycles))
   }
 
-  for address, site in profile.sites {
+  expect profile.sites.map(site => u32(site.address)) == Set.of(run.addresses).keys().sorted()
+  for site in profile.sites {
+    address = site.address
     own = numbers.filter(number => run.addresses[number] == address)
     expect site.runs == own.size
     expect site.total_slack == own.sum(number => slacks[3 * number + 1])

@@ -70,20 +70,18 @@ fn waits_section(profile: Profile) -> Text {
 }
 
 fn sites_section(run: Run, profile: Profile) -> Text {
-  var rows = List<List<Text>>()
-  for address, site in profile.sites {
-    if site.runs == 0 { continue }
-    rows.push(row([
-      "{address}",
-      run.program[address].assembly(),
+  rows = profile.sites.map(site => {
+    row([
+      "{site.address}",
+      run.program[site.address].assembly(),
       site.runs.with_commas(),
       percent(site.chain_cycles, run.cycles),
       site.least_slack.with_commas(),
       mean(site.total_slack, site.runs),
       mean(site.waited.sum(), site.runs),
       site.main_cause()?.label else "",
-    ]))
-  }
+    ])
+  })
 
   section(
     "Each instruction's share of the chain, and its slack and waits in cycles.",
