@@ -1,9 +1,8 @@
 // Writes the reports on a whole run.
-import unicode { Align, format_table }
 import ./gains { Gain, Improvement, Pair, are_allowed }
 import ./machine { Cause }
 import ./pipeline { Run }
-import ./profile { Profile, Tally }
+import ./profile { Profile, Site, Tally }
 import ./survey { Survey }
 
 // Each command's output begins with this, so that nobody takes the start of a run for all of it.
@@ -40,49 +39,31 @@ fn instruction_count(run: Run) -> Text {
 fn chain_section(run: Run, profile: Profile) -> Text {
   cycles = profile.chain.sum(tally => tally.cycles)
   links = profile.chain.sum(tally => tally.count)
-  rows = largest_first(profile.chain).map(((cause, tally)) => {
-    row([
+  section(
+    "The critical chain has {cycles.with_noun("cycle", "cycles")}, in {links.with_commas()} links.",
+    [("link", :left), ("count", :right), ("cycles", :right), ("share", :right)],
+    largest_first(profile.chain),
+    ((cause, tally)) => row([
       cause.label,
       tally.count.with_commas(),
       tally.cycles.with_commas(),
       percent(tally.cycles, run.cycles),
-    ])
-  })
-
-  section(
-    "The critical chain has {cycles.with_noun("cycle", "cycles")}, in {links.with_commas()} links.",
-    [("link", :left), ("count", :right), ("cycles", :right), ("share", :right)],
-    rows,
+    ]),
   )
 }
 
 fn waits_section(profile: Profile) -> Text {
-  rows = largest_first(profile.waits).map(((cause, tally)) => {
-    row([cause.label, tally.count.with_commas(), tally.cycles.with_commas()])
-  })
-
-  if rows.is_empty() { return "No instruction had to wait.\n" }
+  causes = largest_first(profile.waits)
+  if causes.is_empty() { return "No instruction had to wait.\n" }
   section(
     "Why instructions waited. Waits overlap, so they can add up to more than the run.",
     [("cause", :left), ("waits", :right), ("cycles", :right)],
-    rows,
+    causes,
+    ((cause, tally)) => row([cause.label, tally.count.with_commas(), tally.cycles.with_commas()]),
   )
 }
 
 fn sites_section(run: Run, profile: Profile) -> Text {
-  rows = profile.sites.map(site => {
-    row([
-      "{site.address}",
-      run.program[site.address].assembly(),
-      site.runs.with_commas(),
-      percent(site.chain_cycles, run.cycles),
-      site.least_slack.with_commas(),
-      mean(site.total_slack, site.runs),
-      mean(site.waited.sum(), site.runs),
-      site.main_cause()?.label else "",
-    ])
-  })
-
   section(
     "Each instruction's share of the chain, and its slack and waits in cycles.",
     [
@@ -95,8 +76,22 @@ fn sites_section(run: Run, profile: Profile) -> Text {
       ("mean wait", :right),
       ("mostly for", :left),
     ],
-    rows,
+    profile.sites,
+    site => site_row(run, site),
   )
+}
+
+fn site_row(run: Run, site: Site) -> List<Text> {
+  row([
+    "{site.address}",
+    run.program[site.address].assembly(),
+    site.runs.with_commas(),
+    percent(site.chain_cycles, run.cycles),
+    site.least_slack.with_commas(),
+    mean(site.total_slack, site.runs),
+    mean(site.waited.sum(), site.runs),
+    site.main_cause()?.label else "",
+  ])
 }
 
 fn mean(total: Int, count: Int) -> Text { (F64(total) / F64(count)).to_fixed(1) }
@@ -141,22 +136,6 @@ pub spec fn only_sizes_lose(found: [Gain]) -> Bool {
 }
 
 fn gains_section(run: Run, found: [Gain]) -> Text {
-  rows = found.map(gain => {
-    name = match gain.improvements[..] {
-      [:faster(part, latency)] =>
-        "{part.name}, from {part.latency(run.latencies)} to {latency} cycles"
-      [:bigger(resource, size)] => "{resource.label}, from {resource.size(run.shape)} to {size}"
-      else => joined_names(gain)
-    }
-
-    row([
-      name,
-      (run.cycles - gain.saved).with_commas(),
-      gain.saved.with_commas(),
-      percent(gain.saved, run.cycles),
-    ])
-  })
-
   has_sizes = found.any(gain => gain.improvements.any(one => one is :bigger(_, _)))
   (title, method) = if has_sizes {
     ("better", "that machine's own graph")
@@ -167,41 +146,59 @@ fn gains_section(run: Run, found: [Gain]) -> Text {
   section(
     "What {title} parts would save. Each row is measured on {method}.",
     [(title, :left), ("cycles", :right), ("saved", :right), ("share", :right)],
-    rows,
+    found,
+    gain => gain_row(run, gain),
   )
 }
 
+fn gain_row(run: Run, gain: Gain) -> List<Text> {
+  name = match gain.improvements[..] {
+    [:faster(part, latency)] =>
+      "{part.name}, from {part.latency(run.latencies)} to {latency} cycles"
+    [:bigger(resource, size)] => "{resource.label}, from {resource.size(run.shape)} to {size}"
+    else => joined_names(gain)
+  }
+
+  row([
+    name,
+    (run.cycles - gain.saved).with_commas(),
+    gain.saved.with_commas(),
+    percent(gain.saved, run.cycles),
+  ])
+}
+
 fn pairs_section(heading: Str, pairs: [Pair]) -> Text {
-  rows = pairs.map(pair => {
-    (first, second) = (name_of(pair.first), name_of(pair.second))
-    verdict = match pair.verdict {
-      :slower => "slower"
-      :no_help => "no help"
-      :too_little => "too little to matter"
-      :first_is_enough => "{first} alone is enough"
-      :second_is_enough => "{second} alone is enough"
-      :only_together => "HELP ONLY TOGETHER"
-      :first_uncovers_second => "{second} helps only after {first}"
-      :second_uncovers_first => "{first} helps only after {second}"
-      :better_together => "better together"
-      :independent => "independent"
-      :overlapping => "overlapping"
-    }
-
-    row([
-      "{first} + {second}",
-      pair.first_saves.with_commas(),
-      pair.second_saves.with_commas(),
-      pair.both_save.with_commas(),
-      verdict,
-    ])
-  })
-
   section(
     heading,
     [("pair", :left), ("first", :right), ("second", :right), ("both", :right), ("verdict", :left)],
-    rows,
+    pairs,
+    pair_row,
   )
+}
+
+fn pair_row(pair: Pair) -> List<Text> {
+  (first, second) = (name_of(pair.first), name_of(pair.second))
+  verdict = match pair.verdict {
+    :slower => "slower"
+    :no_help => "no help"
+    :too_little => "too little to matter"
+    :first_is_enough => "{first} alone is enough"
+    :second_is_enough => "{second} alone is enough"
+    :only_together => "HELP ONLY TOGETHER"
+    :first_uncovers_second => "{second} helps only after {first}"
+    :second_uncovers_first => "{first} helps only after {second}"
+    :better_together => "better together"
+    :independent => "independent"
+    :overlapping => "overlapping"
+  }
+
+  row([
+    "{first} + {second}",
+    pair.first_saves.with_commas(),
+    pair.second_saves.with_commas(),
+    pair.both_save.with_commas(),
+    verdict,
+  ])
 }
 
 fn name_of(improvement: Improvement) -> Str {
@@ -225,13 +222,36 @@ fn percent(part: Int, whole: Int) -> Text { "{(100.0 * F64(part) / F64(whole)).t
 
 fn row(cells: [Str]) -> List<Text> { cells.map(cell => "{cell}") }
 
-// A heading, and an indented table.
-fn section(heading: Str, columns: [(Str, Align)], rows: [List<Text>]) -> Text {
+type Align = left | right
+
+// A heading, and an indented table with a row for each item. A row's cells take far more memory
+// than its line does, so they're made once to be measured and again to be written.
+fn section<T>(
+  heading: Str,
+  columns: [(Str, Align)],
+  items: [T],
+  cells: fn(T) -> List<Text>,
+) -> Text {
   titles = columns.map(((title, _)) => "{title}")
-  var text = "{heading}\n"
-  for line in format_table([titles] + rows, columns.map(((_, align)) => align)).lines() {
-    text.add("  {line}\n")
+  var widths = titles.map(title => title.size)
+  for item in items {
+    for at, cell in cells(item) { widths[at] = max(widths[at], cell.size) }
   }
 
+  var text = "{heading}\n" + table_line(titles, columns, widths)
+  for item in items { text.add(table_line(cells(item), columns, widths)) }
   text
+}
+
+fn table_line(cells: [Text], columns: [(Str, Align)], widths: [Int]) -> Text {
+  var line = ""
+  for at, cell in cells {
+    line.add("  ")
+    line.add(match columns[at].1 {
+      :left => cell.pad_end(widths[at])
+      :right => cell.pad_start(widths[at])
+    })
+  }
+
+  "{line.trim_end()}\n"
 }

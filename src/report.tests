@@ -79,6 +79,20 @@ test "many sizes take little memory, since only one of their graphs is kept at a
   expect text.contains("  cache-lines, from 512 to 1024  ")
 }
 
+test "the first instructions take little memory, however much of the program comes after them" {
+  // There are 5,000 rows, and then 50,000 more addresses and a loop of 200,000 instructions.
+  source = "mul r2, r2, 3\n".repeat(55_000)
+    + "set r1, 100000\nagain: sub r1, r1, 1\nbne r1, r0, again\nhalt"
+  program = assembler.assemble(source)
+  is_survey = each(true, false)
+  text = tasks.isolated(limits: tasks.Limits { memory: 5 << 20 }, () => {
+    run = pipeline.emulate(program, Limits { ..small_memory, first: 5000 }, Shape {}, Latencies {})
+    if is_survey { describe_survey(run) } else { describe_run(run) }
+  })
+
+  expect text.starts_with("5,000 instructions took 50,001 cycles")
+}
+
 test "the shortest run can be reported" {
   run = pipeline.emulate([code.Instruction { op: :halt }], Limits {}, Shape {}, Latencies {})
   expect describe_run(run).starts_with("1 instruction took 2 cycles, in a graph of 3 events.\n")

@@ -40,6 +40,16 @@ expect_line trace.txt '^2100002 +23  print r3 +[0-9]+ +10600002 +10600003 +0  '
 "$PROGRAM" chain together.bin --from 2100000 > chain.txt
 expect_line chain.txt '^2100002 +23  print r3 +1 +10600003  completion'
 
+# The first 100,000 instructions take as long as a program that has no others but its halt.
+awk 'BEGIN { for (i = 0; i < 100000; i++) print "mul r1, r1, 3"; print "halt" }' > short.s
+{ grep -v halt short.s; cat "$examples/together.s"; } > long.s
+"$PROGRAM" assemble short.s -o short.bin
+"$PROGRAM" assemble long.s -o long.bin
+"$PROGRAM" run short.bin > short.txt
+"$PROGRAM" run long.bin --first 100000 > first.txt
+expect_line first.txt '^Cut off after 100,000 instructions\.$'
+expect_line first.txt "^100,000 instructions took $(cycles_in short.txt) cycles"
+
 # A program that never halts is stopped at the default limit.
 echo 'again: jump again' > endless.s
 "$PROGRAM" assemble endless.s -o endless.bin
