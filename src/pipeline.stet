@@ -34,6 +34,9 @@ pub type Run {
 }
   claim is_valid_program(@program)
 
+  // However few instructions are asked for, a program that runs away or faults has no run.
+  claim processor.check_halts(@program, @limits) returns _
+
   // The emulator counts exactly as many cycles as the graph's longest chain has.
   claim @cycles == length_of(@graph, @latencies.costs())
 
@@ -46,6 +49,14 @@ pub fn Run.schedule(self) -> Schedule {
 
 // Whether the program goes on after the instructions that were recorded.
 pub fn Run.is_cut_off(self) -> Bool { @program[@addresses[@addresses.size - 1]].op is not :halt }
+
+pub spec fn Run.stops_as_asked(self) -> Bool {
+  if @limits.first is some(first) {
+    @addresses.size == first or @addresses.size < first and not @is_cut_off()
+  } else {
+    not @is_cut_off()
+  }
+}
 
 pub fn emulate(program: [Instruction], limits: Limits, shape: Shape, latencies: Latencies) -> Run {
   proved require is_valid_program(program)
@@ -61,6 +72,14 @@ pub fn emulate(program: [Instruction], limits: Limits, shape: Shape, latencies: 
   claim terminates
   claim if succeeds { 0 < result.addresses.size <= limits.max_instructions }
 
+  // No more than the first instructions are recorded, and fewer only if they end with the halt.
+  claim if succeeds { result.stops_as_asked() }
+
+  // However few are asked for, a program that runs away or faults has no run to report.
+  claim if succeeds {
+    processor.check_halts(program, Limits { ..limits, first: none }) returns _
+  }
+
   // Recording a runaway could fill the computer's memory before it reached the limit.
   processor.check_halts(program, limits)
   record(program, limits, shape, latencies)
@@ -68,10 +87,17 @@ pub fn emulate(program: [Instruction], limits: Limits, shape: Shape, latencies: 
 
 // Records the same instructions on a machine of other sizes. The program is known to halt, so this
 // doesn't run the part that was cut off.
-pub fn Run.with_shape(self, shape: Shape) -> Run { record(@program, @limits, shape, @latencies) }
+pub fn Run.with_shape(self, shape: Shape) -> Run {
+  claim if succeeds {
+    emulate(@program, @limits, shape, @latencies) returns fresh and fresh.graph == result.graph
+  }
+
+  record(@program, @limits, shape, @latencies)
+}
 
 fn record(program: [Instruction], limits: Limits, shape: Shape, latencies: Latencies) -> Run {
-  proved require is_valid_program(program)
+  proved require is_valid_program(program) and processor.check_halts(program, limits) returns _
+  claim if succeeds { result.stops_as_asked() }
 
   // Dependencies are found for the machine that was asked for. proofs/hazards.stet has their rules.
   claim before Hazards.new(modeled, _, words) { modeled == shape and words == limits.memory_words }
@@ -81,6 +107,7 @@ fn record(program: [Instruction], limits: Limits, shape: Shape, latencies: Laten
   var addresses = List<u32>(), printed = List<Int>()
   processor.execute(program, limits, step => {
     invariant pipeline.number == addresses.size
+    invariant if limits.first is some(first) { addresses.size < first }
     invariant hazards.fits(program.size, limits.memory_words) and hazards.precede(addresses.size)
 
     if pipeline.cycles > max_cycles { fail Fault.too_many_cycles }

@@ -46,24 +46,37 @@ pub spec fn can_lengthen(run: Run, address: Int, delay: Int) -> Bool {
   }
 }
 
+// Whether each address that ran has exactly one site, which `places` leads to.
+pub spec fn Profile.has_sites_for(self, run: Run) -> Bool {
+  every address in run.addresses {
+    address < @places.size
+      and @places[address] < @sites.size
+      and @sites[@places[address]].address == address
+  }
+    and every place, site in @sites {
+      site.address < @places.size and @places[site.address] == place
+    }
+}
+
 pub fn Profile.new(run: Run) -> Profile {
   // The chain's cycles add up to the run's, both by cause and by address.
   claim result.chain.sum(tally => tally.cycles) == run.cycles
   claim result.sites.sum(site => site.chain_cycles) == run.cycles
 
   // Any one run of an instruction can be delayed by the least slack that's given for its address.
+  claim result.has_sites_for(run)
   claim every number, address in run.addresses {
-    address < result.sites.size and every delay: Size {
-      if delay <= result.sites[address].least_slack {
+    every delay: Size {
+      if delay <= result.sites[result.places[address]].least_slack {
         is_free(run.graph, run.latencies.costs(), Stage.execution.event_of(number), delay)
       }
     }
   }
 
   // No greater number would do.
-  claim every address, site in result.sites {
+  claim every site in result.sites {
     every delay: Size {
-      if delay > site.least_slack { can_lengthen(run, address, delay) }
+      if delay > site.least_slack { can_lengthen(run, site.address, delay) }
     }
   }
 
@@ -75,11 +88,31 @@ pub fn Profile.new(run: Run) -> Profile {
 }
 
 fn Profile.blank(run: Run) -> Profile {
+  claim result.has_sites_for(run)
+  claim result.chain.sum(tally => tally.cycles) == 0
+  claim result.sites.sum(site => site.chain_cycles) == 0
+  claim every site in result.sites { site.least_slack == Int.max_value() }
+
   var has_run = List.filled(run.program.size, false)
-  for address in run.addresses { has_run[address] = true }
+  for number, address in run.addresses {
+    invariant every ran in run.addresses[..number] { ran < has_run.size and has_run[ran] }
+
+    has_run[address] = true
+  }
 
   var profile = Profile { places: List.filled(run.program.size, 0) }
   for address in 0..run.program.size {
+    invariant every done in 0..address {
+      if has_run[done] {
+        profile.places[done] < profile.sites.size
+          and profile.sites[profile.places[done]].address == done
+      }
+    }
+
+    invariant every place, site in profile.sites {
+      site.address < address and profile.places[site.address] == place
+    }
+
     if not has_run[address] { continue }
     profile.places[address] = u32(profile.sites.size)
     profile.sites.push(Site { address })
@@ -106,20 +139,22 @@ fn Profile.add_chain(edit self, run: Run, schedule: Schedule) {
 
 fn Profile.add_instructions(edit self, run: Run, schedule: Schedule) {
   proved require schedule.events == run.graph and schedule.costs == run.latencies.costs()
+  proved require @has_sites_for(run)
   proved require every site in @sites { site.least_slack == Int.max_value() }
   claim @chain == old @chain
   claim @sites.sum(site => site.chain_cycles) == (old @sites).sum(site => site.chain_cycles)
+  claim @has_sites_for(run)
   claim every number, address in run.addresses {
-    address < @sites.size and every delay: Size {
-      if delay <= @sites[address].least_slack {
+    every delay: Size {
+      if delay <= @sites[@places[address]].least_slack {
         is_free(schedule.events, schedule.costs, Stage.execution.event_of(number), delay)
       }
     }
   }
 
-  claim every address, site in @sites {
+  claim every site in @sites {
     every delay: Size {
-      if delay > site.least_slack { can_lengthen(run, address, delay) }
+      if delay > site.least_slack { can_lengthen(run, site.address, delay) }
     }
   }
 
