@@ -2,8 +2,11 @@
 
 ## Open questions
 - Should `--first` report on a program that runs away or faults after its Nth instruction? The
-  ticket's "as if it had ended" suggests so, but rule 6 forbids a report, and the ticket doesn't name
-  that rule. So such a program gets the same message as without `--first`.
+  ticket's "as if it had ended" suggests so, but rule 6 forbids a report, and the ticket doesn't
+  name that rule. So such a program gets the same message as without `--first`.
+- Is rule 13 meant for byte programs of many megabytes too? It holds up to about 2 million written
+  instructions (a 16 MB file), however often they run. Past that it doesn't, since the whole program
+  is kept in memory to be checked and run to its halt.
 
 ## Rules that must always hold
 1. The critical chain is exactly as long as the emulated run, and no chain is longer.
@@ -23,8 +26,8 @@
    their sum.
 10. On 30 million instructions and the default machine, neither a survey nor `run` with all five
     sizes needs over a quarter more memory than a plain `run`.
-11. With `--first N`, every cycle count, slack and gain that's shown is exactly that of a run of just
-    the first N instructions. Each faster or bigger machine is measured on those same N.
+11. With `--first N`, every cycle count, slack and gain that's shown is exactly that of a run of
+    just the first N instructions. Each faster or bigger machine is measured on those same N.
 12. The output begins with "Cut off after …" exactly when the program doesn't halt within N
     instructions, counting the `halt`. Otherwise `--first` changes nothing.
 13. With `--first 100000` and the default machine, no command needs over 100 MB, even where the
