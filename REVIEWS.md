@@ -50,3 +50,43 @@ The first two are gaps that NOTES.md names, and the last follows its rules.
 
 The owner has already settled that a changed byte gets no warning, that a busy unit may only be
 reserved, and that a long run isn't refused for its size.
+
+## 2027-01-09, at 5e301aa
+I looked where the review above didn't, and found no new bug. The code hasn't changed since then, so
+its two bugs and three questions are still open.
+
+### What I tried
+- The ticket's rule that nothing changes without `--first`, against a build of 66e1fe1. All four
+  commands gave the same text on about 500 generated programs. On loops of up to 30 million
+  instructions, median times were at most 8% longer. On 2 million with no loop, `run` was a tenth
+  faster, and `trace` and `chain` took about 0.03 seconds more.
+- A new model in Python, on 1,000 byte programs that weren't made by the assembler. They ran from
+  1,023 to 26,402 instructions, often with sizes from 1,022 to 1,024, and with `--first` at and around
+  1,024 and 2,048. It keeps even the dependencies that have left the window. It agreed on every
+  time, slack and printed number, each address's runs and least and mean slack, and the cycles,
+  gain and share in 11,000 rows that mix faster and bigger parts.
+- 30 million instructions with every latency at 65,535. No total overflowed.
+- Memory on loops just past the sizes where a list would double, and on loops that nearly always
+  print 19 digits. README.md's 76 and 95 bytes held, apart from about 10 MB that any run needs.
+  Rule 10 held for all five sizes on a loop that prints.
+- `assemble` to a pipe, a named pipe, a dangling link and a link to itself, appended to its source
+  by a descriptor, two at once to one file, and killed partway. No file was left half written.
+- A byte program replaced during a survey, a survey on one core, closed standard streams, and file
+  names that are very long or hold control bytes.
+- Options repeated, misspelled or joined by commas, 35 odd source texts, and 3 million labels. All
+  24 given cases, and the numbers in README.md's example, match the built tool.
+
+### Bugs
+None that's new. Bug 2 above also shows with `--first 100000`: `run` took 42 MB on a loop whose body
+has 100,000 instructions, where README.md gives under 30 MB, and 4 MB for the program.
+
+### For the owner to decide
+Both come under README.md's warning that the tool can run out of memory.
+1. **Should a large `--memory-words` cost memory that the program never uses?**
+   `run small.bin --memory-words 268435456 --first 1`, from src/golden/small.s, took 2.1 GB to time
+   one load. A program that stores all over that memory took 4.3 GB, or 16 bytes for each word.
+   README.md gives no figure for this, so its 76 bytes an instruction is all that a user can go by.
+2. **Should a file that isn't a program be refused before it's all read?** After
+   `truncate -s 4G big.img`, `run big.img` took 4.3 GB to say that it doesn't start with HELD. A wrong
+   file that's larger than memory could get the tool killed, in place of rule 6's message. I didn't
+   try one that large.
