@@ -1,12 +1,7 @@
 # Notes
 
 ## Open questions
-- Should `--first` report on a program that runs away or faults after its Nth instruction? The
-  ticket's "as if it had ended" suggests so, but rule 6 forbids a report, and the ticket doesn't
-  name that rule. So such a program gets the same message as without `--first`.
-- Is rule 13 meant for byte programs of many megabytes too? It holds up to about 2 million written
-  instructions (a 16 MB file), however often they run. Past that it doesn't, since the whole program
-  is kept in memory to be checked and run to its halt.
+None.
 
 ## Rules that must always hold
 1. The critical chain is exactly as long as the emulated run, and no chain is longer.
@@ -30,8 +25,13 @@
     just the first N instructions. Each faster or bigger machine is measured on those same N.
 12. The output begins with "Cut off after …" exactly when the program doesn't halt within N
     instructions, counting the `halt`. Otherwise `--first` changes nothing.
-13. With `--first 100000` and the default machine, no command needs over 100 MB, even where the
-    whole run has 30 million instructions.
+13. With `--first 100000`, no command needs over 100 MB for a program of up to a million written
+    instructions, even where the whole run has 30 million. That's for a run that starts from the
+    default machine, whatever `--faster` and `--bigger` try.
+14. No command that runs a program needs more memory than README.md's allowance. On 5 million
+    additions with no loop, the allowance is at most twice what `run` takes.
+15. A file that doesn't start with `HELD` gets its message at once and in under 20 MB, and never a
+    crash, however large it is. So does a pipe that never ends.
 
 ## Other rules
 - An instruction's slack is that of its execution: it could start, or finish, that much later.
@@ -52,6 +52,7 @@
      gain, and "overlapping" if the pair saves less than that.
   5. One part "helps only after" the other if it saves at most a twentieth as much alone as it does
      afterward. Otherwise the pair is "better together".
+- "Independent" only means that the gains add up, so one of the two may save next to nothing.
 - A pair does better together, and so is in a survey, if its verdict is from 3 or 5.
 - `--faster` refuses a latency above the machine's, and a part that's named twice. Halving rounds
   down.
@@ -67,6 +68,7 @@
 - A run stops with a fault after 30 million instructions, which `--max-instructions` changes. A
   program that runs away or faults needs no more memory at a higher limit.
 - `--max-instructions` limits the whole run, even with `--first`.
+- A large `--memory-words` may cost memory that the program never uses, within the allowance.
 - `--first` refuses a number that doesn't fit in 64 bits with a sign.
 - A program is refused if it has more than 4,294,967,295 instructions, and a run faults if it goes
   on past 2^62 cycles. Those are the limits of an address and of the cycle count.

@@ -1,5 +1,14 @@
 # Reviews
 
+## What the owner has settled
+These close every question in the reviews below.
+- `--first` still needs the whole program to halt within `--max-instructions`.
+- The 100 MB rule is for programs of up to a million written instructions. README.md's allowance
+  covers larger ones.
+- A pair stays `independent` when one part saves next to nothing.
+- A large `--memory-words` may cost memory that the program never uses, within the allowance.
+- A file that isn't a program has to be refused before it's all read.
+
 ## 2027-01-09, at e74fd3f
 I found no wrong cycle count, slack, gain or verdict, no panic and no lost data. I found two small
 bugs, both in how much memory is needed. Memory here is the peak that GNU time reports.
