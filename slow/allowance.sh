@@ -78,4 +78,41 @@ halt
 END
 try_commands $everything 0 1
 
+# Draws a loop, and a machine for it. Each count is as likely to have few digits as many. The loop
+# prints long numbers, may come after a sweep of memory, and may be followed by code that never runs.
+draw() {
+  awk -v seed="$1" -v everything=$everything '
+    function between(low, high) { return int(low * (high / low) ^ rand()) }
+    BEGIN {
+      srand(seed)
+      timed = between(100000, 8000000)
+      body = rand() < 0.5 ? 100 : between(100, timed < 2000000 ? timed : 2000000)
+      words = between(1024, 2 ^ 25)
+      split("0 49 49 100", shares)
+      prints = shares[1 + int(4 * rand())]
+
+      print "set r1, 1\nshl r1, r1, 63"
+      if (rand() < 0.5) {
+        print "set r2, " words - 1 "\nsweep: store r1, r2, 0\nsub r2, r2, 512\nbge r2, r0, sweep"
+      }
+
+      print "set r9, " int(timed / body) "\nagain:"
+      for (i = 0; i < body; i++) {
+        if (i % 100 < prints) print "print r1"
+        else if (i % 2) print "mul r12, r11, -2000000000"
+        else print "load r11, r0, " int(words * rand())
+      }
+
+      print "sub r9, r9, 1\nbne r9, r0, again\nhalt"
+      for (i = rand() < 0.25 ? between(1000, 3000000) : 0; i > 0; i--) print "halt"
+      print rand() < 0.25 ? between(1, timed) : everything, words, between(1, 2 ^ 24) > "options"
+    }' > program.s
+}
+
+for seed in $(seq 60); do
+  draw "$seed"
+  printf 'seed %s: ' "$seed"
+  try_commands $(cat options)
+done
+
 [ "$exceeded" = 0 ]

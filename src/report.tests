@@ -93,6 +93,33 @@ test "the first instructions take little memory, however much of the program com
   expect text.starts_with("5,000 instructions took 50,001 cycles")
 }
 
+// README.md's allowance, with a fixed amount that only has to cover this work and not a process.
+fn allowance(timed: Int, written: Int, words: Int, lines: Int) -> Int {
+  200_000 + 76 * timed + 200 * written + 16 * words + 16 * lines
+}
+
+test "a report fits in the allowance, whichever of the four counts is large" {
+  // The lengths are just past those at which a list would double.
+  (body, passes) = each((1, 1), (1, 7300), (4100, 1))
+  line = each("mul r12, r12, -2000000000", "print r1")
+  (words, lines) = each((0, 1), (100_000, 12_500))
+  is_survey = each(true, false)
+  program = assembler.assemble(
+    "set r1, 1\nshl r1, r1, 63\nset r9, {passes}\nagain:\n{"{line}\n".repeat(body)}"
+      + "sub r9, r9, 1\nbne r9, r0, again\nhalt"
+  )
+
+  largest_cache = if is_survey { 2 * lines } else { lines }
+  memory = allowance((body + 2) * passes + 4, program.size, words, largest_cache)
+  size = tasks.isolated(limits: tasks.Limits { memory }, () => {
+    shape = Shape { cache_lines: lines }
+    run = pipeline.emulate(program, Limits { memory_words: words }, shape, Latencies {})
+    if is_survey { describe_survey(run).size } else { describe_run(run).size }
+  })
+
+  expect size > 0
+}
+
 test "the shortest run can be reported" {
   run = pipeline.emulate([code.Instruction { op: :halt }], Limits {}, Shape {}, Latencies {})
   expect describe_run(run).starts_with("1 instruction took 2 cycles, in a graph of 3 events.\n")
