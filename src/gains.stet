@@ -273,7 +273,12 @@ pub fn predict(run: Run, choices: [List<Improvement>]) -> List<Gain> {
       found.append(measure(run, run.graph, group))
     } else {
       bigger = run.with_shape(shape)
-      found.append(measure(run, bigger.graph, group))
+      measured = measure(run, bigger.graph, group)
+      prove every gain in measured { gain.is_measured(run) } by {
+        measured_on_its_own_graph(run, shape, bigger.graph, gain)
+      }
+
+      found.append(measured)
     }
   }
 
@@ -305,6 +310,16 @@ fn saved_by(found: [Gain], improvements: [Improvement]) -> Int {
 
   gain = found.first_where(gain => gain.improvements == improvements)
   gain?.saved else panic("each choice that's looked up was measured")
+}
+
+proof fn measured_on_its_own_graph(run: Run, shape: Shape, events: [Event], gain: Gain) {
+  require enlarged(run.shape, gain.improvements) == shape
+    and shape != run.shape
+    and pipeline.emulate(run.program, run.limits, shape, run.latencies) returns fresh
+    and fresh.graph == events
+  require gain.saved
+    == run.cycles - length_of(events, improved(run.latencies, gain.improvements).costs())
+  claim gain.is_measured(run)
 }
 
 proof fn faster_parts_never_lose(run: Run, improvements: [Improvement]) {

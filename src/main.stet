@@ -89,13 +89,14 @@ fn perform(command: Command) {
     :assemble(source, options) => assemble(source, options.out)
     :run(file, options, latencies, shape, limits) => {
       improvements = options.improvements(latencies, shape)
-      run = emulate(file, latencies, shape, limits)
+      var run = emulate(file, latencies, shape, limits)
 
       // This may run the program again, and a run that faults shows its message alone.
       savings = report.describe_gains(run, improvements) catch e { fail bad_program(file, "{e}") }
       io.with_stdout(write => {
         write(report.cut_off_line(run))
-        write(report.describe_run(run))
+        report.write_printed(run.take_printed(), write)
+        report.write_profile(run, write)
         write("\n" + savings)
       })
     }
@@ -105,7 +106,8 @@ fn perform(command: Command) {
       io.with_stdout(write => write(report.cut_off_line(run) + findings))
     }
     :trace(file, span, latencies, shape, limits) => {
-      run = emulate(file, latencies, shape, limits)
+      var run = emulate(file, latencies, shape, limits)
+      _ = run.take_printed()
       io.with_stdout(write => {
         write(report.cut_off_line(run))
         listings.trace(run, span, write)

@@ -31,11 +31,12 @@ pub type Run {
   pub readonly addresses: List<u32>,  // Where each instruction that ran is in the program.
   pub readonly graph: List<Event>,
   pub readonly cycles: Int,  // This comes from the emulator's own timing, and not from the graph.
+  whole_size: Size,          // How many instructions run, counting those that are cut off.
 }
   claim is_valid_program(@program)
 
   // However few instructions are asked for, a program that runs away or faults has no run.
-  claim processor.check_halts(@program, @limits) returns _
+  claim processor.check_halts(@program, @limits) returns size and size == @whole_size
 
   // The emulator counts exactly as many cycles as the graph's longest chain has.
   claim @cycles == length_of(@graph, @latencies.costs())
@@ -46,6 +47,10 @@ pub fn Run.schedule(self) -> Schedule {
 
   Schedule(@graph, @latencies.costs())
 }
+
+// Removes what the program printed, and returns it. The graph, its times and its slacks take all
+// the memory that README.md allows for an instruction, so let go of this before asking for slacks.
+pub fn Run.take_printed(edit self) -> List<Int> { @printed.take() }
 
 // Whether the program goes on after the instructions that were recorded.
 pub fn Run.is_cut_off(self) -> Bool { @program[@addresses[@addresses.size - 1]].op is not :halt }
@@ -81,8 +86,8 @@ pub fn emulate(program: [Instruction], limits: Limits, shape: Shape, latencies: 
   }
 
   // Recording a runaway could fill the computer's memory before it reached the limit.
-  processor.check_halts(program, limits)
-  record(program, limits, shape, latencies)
+  whole_size = processor.check_halts(program, limits)
+  record(program, limits, whole_size, shape, latencies)
 }
 
 // Records the same instructions on a machine of other sizes. The program is known to halt, so this
@@ -92,11 +97,18 @@ pub fn Run.with_shape(self, shape: Shape) -> Run {
     emulate(@program, @limits, shape, @latencies) returns fresh and fresh.graph == result.graph
   }
 
-  record(@program, @limits, shape, @latencies)
+  record(@program, @limits, @whole_size, shape, @latencies)
 }
 
-fn record(program: [Instruction], limits: Limits, shape: Shape, latencies: Latencies) -> Run {
-  proved require is_valid_program(program) and processor.check_halts(program, limits) returns _
+fn record(
+  program: [Instruction],
+  limits: Limits,
+  whole_size: Size,
+  shape: Shape,
+  latencies: Latencies,
+) -> Run {
+  proved require is_valid_program(program)
+  proved require processor.check_halts(program, limits) returns checked and checked == whole_size
   claim if succeeds { result.stops_as_asked() }
 
   // Dependencies are found for the machine that was asked for. proofs/hazards.stet has their rules.
@@ -105,6 +117,13 @@ fn record(program: [Instruction], limits: Limits, shape: Shape, latencies: Laten
   var hazards = Hazards(shape, program.size, limits.memory_words)
   var pipeline = Pipeline { width: shape.width, window: shape.window, latencies }
   var addresses = List<u32>(), printed = List<Int>()
+
+  // A list that grows by doubling can hold its items twice, which README.md doesn't allow for.
+  size = min(whole_size, limits.first else whole_size)
+  pipeline.graph.reserve_exact(size * stage_count)
+  addresses.reserve_exact(size)
+  printed.reserve_exact(size)
+
   processor.execute(program, limits, step => {
     invariant pipeline.number == addresses.size
     invariant if limits.first is some(first) { addresses.size < first }
@@ -123,6 +142,7 @@ fn record(program: [Instruction], limits: Limits, shape: Shape, latencies: Laten
     latencies,
     printed,
     addresses,
+    whole_size,
     cycles: pipeline.cycles,
     graph: take pipeline.graph,
   }

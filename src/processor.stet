@@ -44,14 +44,20 @@ pub Fault is Shown {
   }
 }
 
-// Fails with the program's fault, if it has one, even after the first instructions. However long
-// that takes, it keeps nothing but the program's own memory.
-pub fn check_halts(program: [Instruction], limits: Limits) {
+// Returns how many instructions the whole run has. Fails with the program's fault, if it has one,
+// even after the first instructions. However long that takes, it keeps nothing but the program's
+// own memory.
+pub fn check_halts(program: [Instruction], limits: Limits) -> Size {
   execute(program, Limits { ..limits, first: none }, _ => {})
 }
 
-// Calls `visit` for each instruction that runs, up to the halt or the end of `limits.first`.
-pub inline fn execute<E>(program: [Instruction], limits: Limits, visit: fn(Step) fails E) {
+// Calls `visit` for each instruction that runs, up to the halt or the end of `limits.first`, and
+// returns how many there were.
+pub inline fn execute<E>(
+  program: [Instruction],
+  limits: Limits,
+  visit: fn(Step) fails E,
+) -> ignorable Size {
   var registers = [0; register_count], memory = List.filled(limits.memory_words, 0)
   var address: u32 = 0
 
@@ -90,7 +96,7 @@ pub inline fn execute<E>(program: [Instruction], limits: Limits, visit: fn(Step)
     registers[instruction.d] = value
     registers[0] = 0
     visit(Step { address, instruction, word, is_taken, printed })
-    if instruction.op is :halt or limits.first == number + 1 { return }
+    if instruction.op is :halt or limits.first == number + 1 { return number + 1 }
     address = if is_taken { u32(instruction.number) } else { address + 1 }
   }
 

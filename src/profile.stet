@@ -101,6 +101,7 @@ fn Profile.blank(run: Run) -> Profile {
   }
 
   var profile = Profile { places: List.filled(run.program.size, 0) }
+  profile.sites.reserve_exact(has_run.count(ran => ran))
   for address in 0..run.program.size {
     invariant every done in 0..address {
       if has_run[done] {

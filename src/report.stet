@@ -11,20 +11,21 @@ pub fn cut_off_line(run: Run) -> Text {
   "Cut off after {instruction_count(run)}.\n"
 }
 
-pub fn describe_run(run: Run) -> Text {
-  profile = Profile(run)
-  [
-    summary(run),
-    chain_section(run, profile),
-    waits_section(profile),
-    sites_section(run, profile),
-  ].join("\n")
+// Each number that the program printed has a line.
+pub fn write_printed<E>(printed: [Int], write: fn([u8]) fails E) {
+  // A write for each line would be slow, and one for them all would need too much memory.
+  for batch in printed.chunks(1000) {
+    var text = ""
+    for number in batch { text.add("Printed {number}\n") }
+    write(text)
+  }
 }
 
-fn summary(run: Run) -> Text {
-  var text = ""
-  for number in run.printed { text.add("Printed {number}\n") }
-  text + length_line(run)
+// Writes the run's length, and its totals by cause and by address.
+pub fn write_profile<E>(run: Run, write: fn([u8]) fails E) {
+  profile = Profile(run)
+  write("{length_line(run)}\n{chain_section(run, profile)}\n{waits_section(profile)}\n")
+  write_sites(run, profile, write)
 }
 
 fn length_line(run: Run) -> Text {
@@ -63,8 +64,8 @@ fn waits_section(profile: Profile) -> Text {
   )
 }
 
-fn sites_section(run: Run, profile: Profile) -> Text {
-  section(
+fn write_sites<E>(run: Run, profile: Profile, write: fn([u8]) fails E) {
+  write_section(
     "Each instruction's share of the chain, and its slack and waits in cycles.",
     [
       ("address", :right),
@@ -78,6 +79,7 @@ fn sites_section(run: Run, profile: Profile) -> Text {
     ],
     profile.sites,
     site => site_row(run, site),
+    line => write(line),
   )
 }
 
@@ -224,23 +226,35 @@ fn row(cells: [Str]) -> List<Text> { cells.map(cell => "{cell}") }
 
 type Align = left | right
 
-// A heading, and an indented table with a row for each item. A row's cells take far more memory
-// than its line does, so they're made once to be measured and again to be written.
+// The text of a section that has only a few rows, however long the run is.
 fn section<T>(
   heading: Str,
   columns: [(Str, Align)],
   items: [T],
   cells: fn(T) -> List<Text>,
 ) -> Text {
+  var text = ""
+  write_section(heading, columns, items, cells, line => text.add(line))
+  text
+}
+
+// Writes a heading, and an indented table with a row for each item. There can be millions of rows,
+// so none is kept. Each is made once to be measured, and again to be written.
+fn write_section<T, E>(
+  heading: Str,
+  columns: [(Str, Align)],
+  items: [T],
+  cells: fn(T) -> List<Text>,
+  write: fn(Str) fails E,
+) {
   titles = columns.map(((title, _)) => "{title}")
   var widths = titles.map(title => title.size)
   for item in items {
     for at, cell in cells(item) { widths[at] = max(widths[at], cell.size) }
   }
 
-  var text = "{heading}\n" + table_line(titles, columns, widths)
-  for item in items { text.add(table_line(cells(item), columns, widths)) }
-  text
+  write("{heading}\n" + table_line(titles, columns, widths))
+  for item in items { write(table_line(cells(item), columns, widths)) }
 }
 
 fn table_line(cells: [Text], columns: [(Str, Align)], widths: [Int]) -> Text {

@@ -5,8 +5,14 @@ import ./machine { Latencies, Shape }
 import ./processor { Limits }
 import ./sample_runs { Sample, small_memory }
 
+fn profile_text(run: Run) -> Text {
+  var written = List<u8>()
+  write_profile(run, bytes => written.extend(bytes))
+  written.utf8_lossy()
+}
+
 fn explain(run: Run) {
-  expect describe_run(run).contains("The critical chain has {run.cycles.with_commas()} cycles")
+  expect profile_text(run).contains("The critical chain has {run.cycles.with_commas()} cycles")
   expect not describe_gains(run, gains.halved(run.latencies)).contains("-")
 }
 
@@ -87,7 +93,7 @@ test "the first instructions take little memory, however much of the program com
   is_survey = each(true, false)
   text = tasks.isolated(limits: tasks.Limits { memory: 5 << 20 }, () => {
     run = pipeline.emulate(program, Limits { ..small_memory, first: 5000 }, Shape {}, Latencies {})
-    if is_survey { describe_survey(run) } else { describe_run(run) }
+    if is_survey { describe_survey(run) } else { profile_text(run) }
   })
 
   expect text.starts_with("5,000 instructions took 50,001 cycles")
@@ -113,17 +119,29 @@ test "a report fits in the allowance, whichever of the four counts is large" {
   memory = allowance((body + 2) * passes + 4, program.size, words, largest_cache)
   size = tasks.isolated(limits: tasks.Limits { memory }, () => {
     shape = Shape { cache_lines: lines }
-    run = pipeline.emulate(program, Limits { memory_words: words }, shape, Latencies {})
-    if is_survey { describe_survey(run).size } else { describe_run(run).size }
+    var run = pipeline.emulate(program, Limits { memory_words: words }, shape, Latencies {})
+    if is_survey { return describe_survey(run).size }
+
+    var written = 0
+    write_printed(run.take_printed(), bytes => { written += bytes.size })
+    write_profile(run, bytes => { written += bytes.size })
+    written
   })
 
   expect size > 0
 }
 
+test "each printed number gets its line, in order, however many there are" {
+  numbers = List.filled_by(each(0, 1, 999, 1000, 1001, 2500), at => at - 7)
+  var written = List<u8>()
+  write_printed(numbers, bytes => written.extend(bytes))
+  expect written.utf8_lossy() == numbers.map(number => "Printed {number}\n").join("")
+}
+
 test "the shortest run can be reported" {
   run = pipeline.emulate([code.Instruction { op: :halt }], Limits {}, Shape {}, Latencies {})
-  expect describe_run(run).starts_with("1 instruction took 2 cycles, in a graph of 3 events.\n")
-  expect describe_run(run).contains("\nNo instruction had to wait.\n")
+  expect profile_text(run).starts_with("1 instruction took 2 cycles, in a graph of 3 events.\n")
+  expect profile_text(run).contains("\nNo instruction had to wait.\n")
 }
 
 test "a program with a changed byte is refused or reported" (sample: Sample, at: u16, byte: u8) {
