@@ -1,4 +1,5 @@
 // These tests run the real main on a simulated machine.
+import sim
 import server/scenarios { CommandResult, read_file, read_file_bytes, run_command, write_file }
 
 const sample = """
@@ -145,6 +146,29 @@ test "a damaged or runaway program gets a message, and no report" with scenarios
     expect run_command("{command} sample.bin --max-instructions 4") == refusal(
       "sample.bin: the program hadn't halted after 4 instructions (see --max-instructions)"
     )
+  })
+}
+
+type Matching = Int where 0 <= it < 4
+
+test "a wrong file is refused in little memory, however nearly it starts as a program does" (
+  matching: Matching,
+  changed_bits: u8,
+  rest: List<u8>,
+) with scenarios {
+  var bytes = concat(["HELD", rest])
+  bytes[matching] ^= max(changed_bits, 1)
+  bytes.grow_to(2_000_000, 0)
+  with_sample(() => {
+    write_file("wrong.bin", bytes)
+    for command in ["run", "survey", "trace", "chain"] {
+      used = sim.bytes_allocated(() => {
+        expect run_command("{command} wrong.bin")
+          == refusal("wrong.bin: this isn't an assembled program, which would start with HELD")
+      })
+
+      expect used < 1_000_000
+    }
   })
 }
 
