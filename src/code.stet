@@ -114,10 +114,22 @@ pub fn encode(program: [Instruction]) -> List<u8> {
   bytes
 }
 
+// Whether these bytes agree with "HELD", as far as they both go.
+pub fn may_start_program(bytes: [u8]) -> Bool {
+  magic.bytes.starts_with(bytes.first_items(magic.size))
+}
+
 pub fn decode(bytes: [u8]) -> List<Instruction> fails Damaged {
   claim never panics
   claim terminates
   claim if succeeds { is_valid_program(result) }
+
+  // A reader that stops at a wrong start never cuts a program short, and what it has is refused.
+  claim if succeeds {
+    every size in 0..=bytes.size { may_start_program(bytes[..size]) }
+  }
+
+  claim if not may_start_program(bytes) { fails :not_a_program }
 
   body = bytes.strip_prefix(magic) else fail :not_a_program
   if body.size % instruction_bytes != 0 { fail :cut_short }

@@ -77,8 +77,22 @@ fn RunOptions.improvements(self, base: Latencies, shape: Shape) -> List<Improvem
   requested
 }
 
+// Returns the file's bytes, or only enough of them to show that it's no program. The wrong file may
+// be huge, or a pipe that never ends.
+fn read_program(path: Path) -> List<u8> {
+  file = io.open(path)
+  is_regular = file.stat().kind is :file
+  var bytes = List<u8>()
+  while file.read_more(bytes.size, edit bytes) and code.may_start_program(bytes) {
+    // This starts again if the file is rewritten meanwhile. A pipe can only go on from where it is.
+    if is_regular { return file.read_all() }
+  }
+
+  bytes
+}
+
 fn emulate(file: cli.File, latencies: Latencies, shape: Shape, limits: Limits) -> Run {
-  bytes = io.read(file.path())
+  bytes = read_program(file.path())
   pipeline.emulate(code.decode(bytes), limits, shape, latencies) catch e {
     fail bad_program(file, "{e}")
   }
