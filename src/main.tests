@@ -561,6 +561,16 @@ test "--first is in each command's help, and takes a whole number from 1" with s
   })
 }
 
+test "a short look at the largest cache takes under 100 MB" with scenarios {
+  with_loop(gather, () => {
+    used = sim.bytes_allocated(() => {
+      expect run_command("run loop.bin --first 1000 --bigger cache-lines=16777216").exit_code == 0
+    })
+
+    expect used <= 100_000_000
+  })
+}
+
 fn misuse(message: Str) -> CommandResult {
   CommandResult { exit_code: 2, stderr: "holdup: {message} (see --help)\n" }
 }
