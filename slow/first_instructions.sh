@@ -7,12 +7,16 @@ folder=$(mktemp -d)
 trap 'rm -r "$folder"' EXIT
 cd "$folder"
 
+best_parts='--faster memory=0 --faster multiply=0 --faster cache=0 --faster branch=0
+  --bigger width=1024 --bigger window=1024 --bigger multipliers=1024 --bigger memory-slots=1024
+  --bigger cache-lines=16777216'
+
 expect_little_memory() {
   "$PROGRAM" assemble "$1.s" -o "$1.bin"
-  for command in run survey 'trace --count 100000' 'chain --count 100000'; do
+  for command in run "run $best_parts" survey 'trace --count 100000' 'chain --count 100000'; do
     env time -f %M -o peak "$PROGRAM" $command "$1.bin" --first 100000 > out
     [ "$(head -n 1 out)" = 'Cut off after 100,000 instructions.' ]
-    echo "$command $1.bin: $(cat peak) KB"
+    echo "${command%% *} $1.bin: $(cat peak) KB"
     [ $(($(cat peak) * 1024)) -le 100000000 ]
   done
 }

@@ -1,7 +1,7 @@
 import tasks
 import ./assembler
 import ./code
-import ./machine { Latencies, Shape }
+import ./machine { CacheLines, Count, Latencies, Shape }
 import ./processor { Limits }
 import ./sample_runs { Sample, small_memory }
 
@@ -83,6 +83,24 @@ test "many sizes take little memory, since only one of their graphs is kept at a
   })
 
   expect text.contains("  cache-lines, from 512 to 1024  ")
+}
+
+test "a short run takes little memory, however big the parts that are tried" (
+  sample: Sample,
+  sizes: [Count; 4],
+  cache_lines: CacheLines,
+) {
+  run = sample.run_first(20)
+  improvements = gains.halved(run.latencies) + gains.Resource.all.map(part => {
+    size = if part is :cache_lines { cache_lines } else { sizes[Int(part)] }
+    Improvement.bigger(part, max(size, part.size(run.shape)))
+  })
+
+  text = tasks.isolated(limits: tasks.Limits { memory: 1 << 20 }, () => {
+    describe_gains(run, improvements)
+  })
+
+  expect text.starts_with("What better parts would save.")
 }
 
 test "the first instructions take little memory, however much of the program comes after them" {
