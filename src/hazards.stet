@@ -70,9 +70,11 @@ pub spec fn Hazards.precede(self, number: Int) -> Bool {
 pub fn Hazards.new(shape: Shape, program_size: Size, memory_words: Size) -> Hazards {
   claim result.fits(program_size, memory_words) and result.precede(0)
 
+  // A cache that's larger than memory gives each line its own place, and never uses the rest.
+  memory_lines = max(memory_words.ceil_div(words_per_line), 1)
   Hazards {
     word_writers: List.filled(memory_words, nobody),
-    cache: List.filled(shape.cache_lines, CacheEntry {}),
+    cache: List.filled(min(shape.cache_lines, memory_lines), CacheEntry {}),
     counters: List.filled(program_size, 1),
     multipliers: Pool(shape.multipliers),
     memory_slots: Pool(shape.memory_slots),

@@ -87,6 +87,16 @@ test "a large cache and memory agree with a clocked machine" (cache_lines: ManyL
   check_against_clock(assemble(source + "halt"), Shape { cache_lines }, latencies, limits)
 }
 
+test "a cache that's about as large as memory, or larger, agrees with a clocked machine" {
+  memory_words = each(1, 7, 8, 9, 16, 17, 23)
+  shape = Shape { cache_lines: each(1, 2, 3, 4, 1000) }
+
+  // Each word is loaded twice, and each load waits for the one before it.
+  loads = List.filled_by(memory_words, word => "load r1, r1, {word}\n").join("")
+  program = assemble(loads + loads + "halt")
+  check_against_clock(program, shape, Latencies { memory: 5 }, Limits { memory_words })
+}
+
 test "many multipliers and memory slots agree with a clocked machine" {
   units = each(17, 100, max_window - 1, max_window)
   widest = Shape { width: max_window, window: max_window, cache_lines: 1 }

@@ -92,11 +92,13 @@ spec fn last_miss(steps: [Step], number: Int, lines: CacheLines, place: Int) -> 
   last_miss(steps, number - 1, lines, place)
 }
 
+// The cache has all of its places, or else one for each line of memory.
 spec fn Hazards.knows_cache(self, steps: [Step], number: Int, lines: CacheLines) -> Bool {
-  @cache.size == lines and every place, entry in @cache {
-    entry.line == last_line(steps, number, lines, place)
-      and entry.filled_by == last_miss(steps, number, lines, place)
-  }
+  (@cache.size == lines or @word_writers.size <= 8 * @cache.size < 8 * lines)
+    and every place, entry in @cache {
+      entry.line == last_line(steps, number, lines, place)
+        and entry.filled_by == last_miss(steps, number, lines, place)
+    }
 }
 
 // With n multipliers, a multiplication waits for the nth one before it. Likewise a miss, with n
