@@ -149,6 +149,20 @@ test "a damaged or runaway program gets a message, and no report" with scenarios
   })
 }
 
+test "a file that ends too soon is no program, or one that's cut short" with scenarios {
+  command = each("run", "survey", "trace", "chain")
+  (contents, problem) = each(
+    ("", "this isn't an assembled program, which would start with HELD"),
+    ("HEL", "this isn't an assembled program, which would start with HELD"),
+    ("HELDabc", "the last instruction is cut short"),
+  )
+
+  with_sample(() => {
+    write_file("short.bin", contents)
+    expect run_command("{command} short.bin") == refusal("short.bin: {problem}")
+  })
+}
+
 type Matching = Int where 0 <= it < 4
 
 test "a wrong file is refused in little memory, however nearly it starts as a program does" (
@@ -558,6 +572,30 @@ test "--first is in each command's help, and takes a whole number from 1" with s
       result = run_command("{command} sample.bin --first={value}")
       expect result.exit_code == 2 and result.stdout == "" and result.stderr.contains("--first")
     }
+  })
+}
+
+const ends: [u8] = embed "golden/ends.s"
+const ends_report: [u8] = embed "golden/ends.run.txt"
+const ends_trace: [u8] = embed "golden/ends.trace.txt"
+const plain: [u8] = embed "golden/plain.s"
+const plain_report: [u8] = embed "golden/plain.run.txt"
+
+test "the largest cache has a place for memory's last word, alone in its line" with scenarios {
+  with_loop(ends, () => {
+    options = "--cache-lines 131072 --first 100 --bigger cache-lines=16777216"
+    expect run_command("run loop.bin --memory-words 1048577 {options}")
+      == CommandResult { stdout: ends_report.utf8_lossy() }
+    expect run_command("trace loop.bin --memory-words 1048577 --cache-lines 16777216 --count 7")
+      == CommandResult { stdout: ends_trace.utf8_lossy() }
+  })
+}
+
+test "the largest cache can be tried with no memory at all" with scenarios {
+  with_loop(plain, () => {
+    options = "--first 100000 --bigger cache-lines=16777216 --bigger multipliers=2"
+    expect run_command("run loop.bin --memory-words 0 {options}")
+      == CommandResult { stdout: plain_report.utf8_lossy() }
   })
 }
 
