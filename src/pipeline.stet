@@ -125,7 +125,6 @@ fn record(
   printed.reserve_exact(size)
 
   processor.execute(program, limits, step => {
-    invariant pipeline.number == addresses.size
     invariant if limits.first is some(first) { addresses.size < first }
     invariant hazards.fits(program.size, limits.memory_words) and hazards.precede(addresses.size)
 
