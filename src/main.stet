@@ -121,7 +121,7 @@ fn perform(command: Command) {
     }
     :trace(file, span, latencies, shape, limits) => {
       var run = emulate(file, latencies, shape, limits)
-      _ = run.take_printed()
+      _ = run.take_printed()  // A trace doesn't show these, and its slacks need the room.
       io.with_stdout(write => {
         write(report.cut_off_line(run))
         listings.trace(run, span, write)
