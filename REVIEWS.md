@@ -1,7 +1,7 @@
 # Reviews
 
 ## What the owner has settled
-These close every question in the reviews below.
+These close every question in the reviews below. Their two bugs have been fixed.
 - `--first` still needs the whole program to halt within `--max-instructions`.
 - The 100 MB rule is for programs of up to a million written instructions. README.md's allowance
   covers larger ones.
