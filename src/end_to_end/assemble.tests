@@ -1,7 +1,7 @@
 // Tests `holdup assemble`.
 import server/scenarios { CommandResult, read_file, read_file_bytes, run_command, write_file }
 import ../code
-import ../main { refusal, sample, with_program }
+import ../main { misuse, refusal, sample, with_program }
 
 test "assemble writes the program's bytes" with scenarios {
   with_program(sample, () => {
@@ -21,9 +21,17 @@ test "assemble writes nothing if it fails" with scenarios {
   })
 }
 
+test "assemble names a label that's missing, and its line" with scenarios {
+  with_program(sample, () => {
+    write_file("lost.s", "set r1, 1\n\njump nowhere\nhalt\n")
+    expect run_command("assemble lost.s -o lost.bin")
+      == refusal("lost.s: line 3: there's no label 'nowhere'")
+  })
+}
+
 test "assemble won't overwrite its source" with scenarios {
   with_program(sample, () => {
-    expect run_command("assemble program.s -o ./program.s").exit_code == 2
+    expect run_command("assemble program.s -o ./program.s") == misuse("--out is the source file")
     expect read_file("program.s") == sample
   })
 }

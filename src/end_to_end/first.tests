@@ -5,6 +5,7 @@ import ../main { printout, printout_in, refusal, sample, with_program }
 const phases: [u8] = embed "../golden/phases.s"
 const phases_report: [u8] = embed "../golden/phases.run.txt"
 const phases_survey: [u8] = embed "../golden/phases.survey.txt"
+const mix: [u8] = embed "../golden/mix.s"
 
 test "run and survey describe only the first instructions, on every machine" with scenarios {
   with_program(phases, () => {
@@ -38,6 +39,29 @@ test "a listing stays within the first instructions" with scenarios {
       """)
     expect run_command("trace program.bin --first 13 --from 13").stdout
       .ends_with("held up by\nThe run's last instruction is #12.\n")
+  })
+}
+
+test "a listing at the end of the first instructions says where they stop" with scenarios {
+  with_program(mix, () => {
+    options = "--multiply 40 --window 8 --first 16 --from 10 --count 4"
+    expect run_command("chain program.bin {options}") == printout("""
+      Cut off after 16 instructions.
+       #  address  instruction        adds  cycle  event       after
+      11        4  mul r4, r2, 2         0    105  fetch       full window (#3)
+      11        4  mul r4, r2, 2         1    106  execution   decoding
+      11        4  mul r4, r2, 2        40    146  completion  multiplication
+      12        5  mul r4, r4, r1        0    146  execution   operand (#11)
+      12        5  mul r4, r4, r1       40    186  completion  multiplication
+      13        6  add r3, r3, r4        0    186  execution   operand (#12)
+      13        6  add r3, r3, r4        1    187  completion  simple operation
+      The run goes on to #15. For more, use --from 14.
+      """)
+    expect run_command("trace program.bin --first 16 --from 16") == printout("""
+      Cut off after 16 instructions.
+       #  address  instruction       fetch  start   done  slack  held up by
+      The run's last instruction is #15.
+      """)
   })
 }
 
@@ -79,6 +103,13 @@ test "a program that goes wrong after its first instructions still gets no repor
     expect run_command("{command} program.bin --first 1 --max-instructions 9") == refusal(
       "program.bin: the program hadn't halted after 9 instructions (see --max-instructions)"
     )
+  })
+}
+
+test "a survey is refused if the very next instruction leaves memory" with scenarios {
+  with_program(mix, () => {
+    expect run_command("survey program.bin --first 3 --memory-words 16")
+      == refusal("program.bin: the instruction at address 3 uses word 16, which is outside memory")
   })
 }
 

@@ -13,6 +13,8 @@ const clash_losses: [u8] = embed "../golden/clash.losses.txt"
 const clash_slowest: [u8] = embed "../golden/clash.slowest.txt"
 const plain: [u8] = embed "../golden/plain.s"
 const plain_report: [u8] = embed "../golden/plain.run.txt"
+const mix: [u8] = embed "../golden/mix.s"
+const mix_report: [u8] = embed "../golden/mix.run.txt"
 
 test "run reports what held the program up, and what would help" with scenarios {
   with_program(sample, () => {
@@ -131,6 +133,14 @@ test "run tries the faster parts and then the bigger ones, alone and together" w
   })
 }
 
+test "run reports on a CR LF source that wraps, and skips an instruction" with scenarios {
+  with_program(mix, () => {
+    options = "--bigger multipliers=2 --faster memory=10 --faster multiply=4"
+    expect run_command("run program.bin --multiply 40 --window 8 {options}")
+      == printout_in(mix_report)
+  })
+}
+
 test "run shows what a bigger part loses" with scenarios {
   with_program(clash, () => {
     options = "--faster multiply=5 --bigger cache-lines=513 --bigger memory-slots=8"
@@ -166,6 +176,13 @@ test "an improvement that's slower or repeated is refused" with scenarios {
     expect run_command("run program.bin --memory 30 --faster memory=31")
       == misuse("--faster would make memory slower")
     expect run_command("run program.bin --faster cache=1 --faster cache=2")
+      == misuse("--faster names cache twice")
+  })
+}
+
+test "a part is named twice even if another option comes between" with scenarios {
+  with_program(mix, () => {
+    expect run_command("run program.bin --faster cache=1 --bigger window=128 --faster cache=2")
       == misuse("--faster names cache twice")
   })
 }
