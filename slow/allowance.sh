@@ -2,9 +2,7 @@
 # Checks that no command needs more memory than README.md allows. It takes minutes and 5 GB, so the
 # gate leaves it out. It needs GNU time, and the built tool's whole path in $PROGRAM.
 set -eu
-folder=$(mktemp -d)
-trap 'rm -r "$folder"' EXIT
-cd "$folder"
+. "$(dirname "$0")/helpers.sh"
 exceeded=0
 
 # Runs a command on program.bin, which prints in at most half of its $timed instructions or else in

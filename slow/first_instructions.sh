@@ -2,10 +2,7 @@
 # Checks that no command needs over 100 MB with --first 100000. That depends on the computer, so
 # the gate leaves it out. It needs GNU time, and the built tool's whole path in $PROGRAM.
 set -eu
-golden=$(cd "$(dirname "$0")/../src/golden" && pwd)
-folder=$(mktemp -d)
-trap 'rm -r "$folder"' EXIT
-cd "$folder"
+. "$(dirname "$0")/helpers.sh"
 
 best_parts='--faster memory=0 --faster multiply=0 --faster cache=0 --faster branch=0
   --bigger width=1024 --bigger window=1024 --bigger multipliers=1024 --bigger memory-slots=1024
@@ -21,8 +18,7 @@ expect_little_memory() {
   done
 }
 
-# A loop that runs nearly 30 million instructions.
-sed 's/set r9, 2000$/set r9, 1874999/' "$golden/gather.s" > loop.s
+longest_loop > loop.s
 expect_little_memory loop
 
 # A loop that prints long numbers, and fills all of memory.

@@ -3,10 +3,7 @@
 # It takes over a minute, so the gate leaves it out. It needs GNU time, and the built tool's whole
 # path in $PROGRAM.
 set -eu
-golden=$(cd "$(dirname "$0")/../src/golden" && pwd)
-folder=$(mktemp -d)
-trap 'rm -r "$folder"' EXIT
-cd "$folder"
+. "$(dirname "$0")/helpers.sh"
 
 peak_kilobytes() {
   env time -f %M -o peak "$PROGRAM" "$@" > out || exit 1
@@ -14,7 +11,7 @@ peak_kilobytes() {
   cat peak
 }
 
-sed 's/set r9, 2000$/set r9, 1874999/' "$golden/gather.s" > long.s
+longest_loop > long.s
 "$PROGRAM" assemble long.s -o long.bin
 
 plain=$(peak_kilobytes run long.bin)

@@ -1,11 +1,8 @@
 #!/bin/sh
 # Runs the examples, which have millions of events, through the built program.
 set -eu
+. "$(dirname "$0")/helpers.sh"
 examples=$(dirname "$0")/../examples
-
-expect_line() {
-  grep -qE -- "$2" "$1" || { echo "expected '$2' in $1, but got: $(cat "$1")"; exit 1; }
-}
 
 # Prints the number of cycles that the emulator counted in a report.
 cycles_in() { sed -n 's/.* took \([0-9,]*\) cycles.*/\1/p' "$1"; }

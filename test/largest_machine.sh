@@ -1,10 +1,7 @@
 #!/bin/sh
 # Runs the built program on the largest machine that the options allow. That takes about 2.5 GB.
 set -eu
-
-expect_line() {
-  grep -qE -- "$2" "$1" || { echo "expected '$2' in $1, but got: $(cat "$1")"; exit 1; }
-}
+. "$(dirname "$0")/helpers.sh"
 
 cat > far.s <<'END'
 load r1, r0, 268435455   ; The last word of memory, at the last place in the cache.

@@ -1,6 +1,7 @@
 #!/bin/sh
 # Tests the output and exit codes of the built program, $PROGRAM. It runs in an empty folder.
 set -eu
+. "$(dirname "$0")/helpers.sh"
 
 # Runs the program, saves what it prints in the files out and err, and checks its exit code.
 expect_exit() {
@@ -14,16 +15,12 @@ expect_exit() {
   fi
 }
 
-expect_text() {
-  grep -qF -- "$2" "$1" || { echo "expected '$2' in $1, but got: $(cat "$1")"; exit 1; }
-}
-
 echo halt > halt.s
 expect_exit 0 assemble halt.s -o halt.bin
 printf 'HELD\0\0\0\0\0\0\0\0' | cmp - halt.bin
 
 expect_exit 2 assemble missing.s -o missing.bin
-expect_text err 'no such file or folder'
+expect_line err 'no such file or folder'
 
 expect_exit 0 --help
-expect_text out usage
+expect_line out usage
