@@ -1,9 +1,10 @@
 // Writes the reports on a whole run.
-import ./gains { Gain, Improvement, Pair, are_allowed }
+import ./gains { Gain, Improvement, are_allowed }
 import ./machine { Cause }
 import ./pipeline { Run }
 import ./profile { Profile, Site, Tally }
 import ./survey { Survey }
+import ./verdicts { Pair }
 
 // Each command's output begins with this, so that nobody takes the start of a run for all of it.
 pub fn cut_off_line(run: Run) -> Text {
@@ -117,7 +118,7 @@ pub fn describe_gains(run: Run, improvements: [Improvement]) -> Text {
   if improvements.size < 2 { return gains_section(run, found) }
   gains_section(run, found)
     + "\n"
-    + pairs_section("How the pairs interact, in cycles saved.", gains.pairs(found, run.cycles))
+    + pairs_section("How the pairs interact, in cycles saved.", verdicts.pairs(found, run.cycles))
 }
 
 pub fn describe_survey(run: Run) -> Text {

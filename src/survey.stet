@@ -1,6 +1,7 @@
 // Tries nine improvements, alone and in pairs, for a user who doesn't know what to try.
-import ./gains { Gain, Improvement, Pair, is_pair_of }
+import ./gains { Gain, Improvement, is_pair_of }
 import ./pipeline { Run }
+import ./verdicts { Pair }
 
 // Each list has its largest gain first. Ties stay in the order that they were tried.
 pub data Survey { singles: List<Gain>, better_together: List<Pair> }
@@ -60,7 +61,7 @@ pub fn Survey.new(run: Run) -> Survey {
   }
 
   found = gains.predict(run, gains.singles_and_pairs(candidates(run)))
-  pairs = gains.pairs(found, run.cycles)
+  pairs = verdicts.pairs(found, run.cycles)
 
   // Each pair of candidates was judged, and there's only one way to measure it, so none is missed.
   prove every pair in pairs { pair.is_measured(run) }
