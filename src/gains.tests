@@ -1,6 +1,7 @@
 import ./assembler { assemble }
 import ./clocked
-import ./machine { Shape }
+import ./machine { Latencies }
+import ./parts { Part, Resource, combinations }
 import ./pipeline { emulate }
 import ./processor { Positive, Step }
 import ./sample_runs { Cycles, Few, Sample, small_memory, steps_of }
@@ -102,11 +103,4 @@ test "a bigger window brings back a dependency that the smaller one hid" {
   // The load ends in cycle 101, and the multiplication takes 100. The small window delays it by 3.
   expect run.cycles == 204
   expect predict(run, [[Improvement.bigger(:window, 64)]])[0].saved == 3
-}
-
-test "the combinations are each one, each pair, and all" {
-  (a, b, c) = (faster_memory, faster_multiply, Improvement.faster(:cache, 1))
-  expect combinations([a]) == [[a]]
-  expect combinations([a, b]) == [[a], [b], [a, b]]
-  expect combinations([a, b, c]) == [[a], [b], [c], [a, b], [a, c], [b, c], [a, b, c]]
 }

@@ -4,9 +4,9 @@ import io
 import system
 import ./assembler
 import ./code
-import ./gains { BadRequest, Improvement, Part, Resource, are_allowed, names_each_part_once }
 import ./listings { Span }
 import ./machine { Latencies, Latency, Shape }
+import ./parts { BadRequest, Improvement, Part, Resource, are_allowed, names_each_part_once }
 import ./pipeline { Run }
 import ./processor { Limits }
 import ./report
@@ -72,8 +72,8 @@ fn RunOptions.improvements(self, base: Latencies, shape: Shape) -> List<Improvem
 
   requested = @faster.map(((part, latency)) => Improvement.faster(part, latency))
     + @bigger.map(((resource, size)) => Improvement.bigger(resource, size))
-  if requested.is_empty() { return gains.halved(base) }
-  gains.check_requests(base, shape, requested)
+  if requested.is_empty() { return parts.halved(base) }
+  parts.check_requests(base, shape, requested)
   requested
 }
 

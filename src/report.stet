@@ -1,6 +1,7 @@
 // Writes the reports on a whole run.
-import ./gains { Gain, Improvement, are_allowed }
+import ./gains { Gain }
 import ./machine { Cause }
+import ./parts { Improvement, are_allowed }
 import ./pipeline { Run }
 import ./profile { Profile, Site, Tally }
 import ./survey { Survey }
@@ -114,7 +115,7 @@ pub fn describe_gains(run: Run, improvements: [Improvement]) -> Text {
   // Faster parts alone never lose.
   claim before gains_section(_, found) { only_sizes_lose(found) }
 
-  found = gains.predict(run, gains.combinations(improvements))
+  found = gains.predict(run, parts.combinations(improvements))
   if improvements.size < 2 { return gains_section(run, found) }
   gains_section(run, found)
     + "\n"

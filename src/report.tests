@@ -13,7 +13,7 @@ fn profile_text(run: Run) -> Text {
 
 fn explain(run: Run) {
   expect profile_text(run).contains("The critical chain has {run.cycles.with_commas()} cycles")
-  expect not describe_gains(run, gains.halved(run.latencies)).contains("-")
+  expect not describe_gains(run, parts.halved(run.latencies)).contains("-")
 }
 
 test "any run can be reported" (sample: Sample) { explain(sample.run()) }
@@ -22,7 +22,7 @@ test "the pairs that are shown as trifles are those that save under a hundredth"
   // Slow memory makes the run long, so that the other parts' gains fall on both sides of the line.
   latencies = Latencies { ..sample.latencies(), memory: u16(50 * sample.speeds[0]) }
   run = pipeline.emulate(sample.program(), small_memory, sample.shape(), latencies)
-  rows = describe_gains(run, gains.halved(latencies)).lines().last_items(6).map(line => "{line}")
+  rows = describe_gains(run, parts.halved(latencies)).lines().last_items(6).map(line => "{line}")
   for line in rows {
     both = line.words().get(5)?.replace(",", "").to_int() else panic("a pair's row has its gain")
     expect line.ends_with("  too little to matter") == (0 < 100 * both < run.cycles)
@@ -79,7 +79,7 @@ test "many sizes take little memory, since only one of their graphs is kept at a
   is_survey = each(true, false)
   text = tasks.isolated(limits: tasks.Limits { memory: 3 << 20 }, () => {
     run = pipeline.emulate(program, small_memory, Shape {}, Latencies {})
-    if is_survey { describe_survey(run) } else { describe_gains(run, gains.doubled(run.shape)) }
+    if is_survey { describe_survey(run) } else { describe_gains(run, parts.doubled(run.shape)) }
   })
 
   expect text.contains("  cache-lines, from 512 to 1024  ")
@@ -91,7 +91,7 @@ test "a short run takes little memory, however big the parts that are tried" (
   cache_lines: CacheLines,
 ) {
   run = sample.run_first(20)
-  improvements = gains.halved(run.latencies) + gains.Resource.all.map(part => {
+  improvements = parts.halved(run.latencies) + parts.Resource.all.map(part => {
     size = if part is :cache_lines { cache_lines } else { sizes[Int(part)] }
     Improvement.bigger(part, max(size, part.size(run.shape)))
   })

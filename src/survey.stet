@@ -1,5 +1,6 @@
 // Tries nine improvements, alone and in pairs, for a user who doesn't know what to try.
-import ./gains { Gain, Improvement, is_pair_of }
+import ./gains { Gain }
+import ./parts { Improvement, is_pair_of }
 import ./pipeline { Run }
 import ./verdicts { Pair }
 
@@ -7,7 +8,7 @@ import ./verdicts { Pair }
 pub data Survey { singles: List<Gain>, better_together: List<Pair> }
 
 pub fn candidates(run: Run) -> List<Improvement> {
-  gains.halved(run.latencies) + gains.doubled(run.shape)
+  parts.halved(run.latencies) + parts.doubled(run.shape)
 }
 
 pub spec fn belongs_in_survey(run: Run, pair: Pair) -> Bool {
@@ -60,7 +61,7 @@ pub fn Survey.new(run: Run) -> Survey {
     }
   }
 
-  found = gains.predict(run, gains.singles_and_pairs(candidates(run)))
+  found = gains.predict(run, parts.singles_and_pairs(candidates(run)))
   pairs = verdicts.pairs(found, run.cycles)
 
   // Each pair of candidates was judged, and there's only one way to measure it, so none is missed.
@@ -68,7 +69,7 @@ pub fn Survey.new(run: Run) -> Survey {
   prove every pair: Pair {
     if belongs_in_survey(run, pair) { pairs.has(pair) }
   } by {
-    prove gains.singles_and_pairs(candidates(run)).has([pair.first, pair.second])
+    prove parts.singles_and_pairs(candidates(run)).has([pair.first, pair.second])
     prove found.any(gain => gain.improvements == [pair.first, pair.second])
     prove pairs.any(other => other.first == pair.first and other.second == pair.second)
     if pairs.first_where(other => other.first == pair.first and other.second == pair.second)

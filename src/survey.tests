@@ -16,7 +16,7 @@ test "the nine are four halvings and then five doublings, which stop at their li
     :bigger(:memory_slots, 1024),
     :bigger(:cache_lines, 4000),
   ]
-  expect gains.doubled(Shape { cache_lines: 10_000_000 })[4] == :bigger(:cache_lines, 16_777_216)
+  expect parts.doubled(Shape { cache_lines: 10_000_000 })[4] == :bigger(:cache_lines, 16_777_216)
 }
 
 test "a loss comes last, after the parts that save nothing" {

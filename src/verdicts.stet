@@ -1,5 +1,6 @@
 // Judges pairs of improvements, by comparing what they save alone with what they save together.
-import ./gains { Gain, Improvement, saved_by }
+import ./gains { Gain, saved_by }
+import ./parts { Improvement }
 import ./pipeline { Run }
 
 // What two improvements save alone and together, and what that says of them.
