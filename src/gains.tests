@@ -1,7 +1,7 @@
 import ./assembler { assemble }
 import ./clocked
 import ./machine { Latencies }
-import ./parts { Part, Resource, combinations }
+import ./parts { LatencyPart, SizePart, combinations }
 import ./pipeline { emulate }
 import ./processor { Positive, Step }
 import ./sample_runs { Cycles, Few, Sample, small_memory, steps_of }
@@ -64,14 +64,14 @@ fn expect_exact_gains(sample: Sample, improvements: [Improvement], first: Positi
 }
 
 fn cut_by(sample: Sample, cuts: [Cycles; 4]) -> List<Improvement> {
-  Part.all.map(part => {
+  LatencyPart.all.map(part => {
     Improvement.faster(part, u16(max(Int(part.latency(sample.latencies())) - cuts[Int(part)], 0)))
   })
 }
 
 fn grown_by(sample: Sample, growth: [Few; 5]) -> List<Improvement> {
-  Resource.all.map(resource => {
-    Improvement.bigger(resource, resource.size(sample.shape()) + growth[Int(resource)] - 1)
+  SizePart.all.map(part => {
+    Improvement.bigger(part, part.size(sample.shape()) + growth[Int(part)] - 1)
   })
 }
 

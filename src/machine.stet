@@ -2,12 +2,15 @@
 import cli
 import ./graph { Costs, Kind, Link }
 
+// The limit of the width, the window, the multipliers and the memory slots.
+pub const max_count = 1024
+
 // An instruction has three events, so a link across the whole window is within the graph's reach.
-pub const max_window = 1024
+pub const max_window = max_count
 pub const max_cache_lines = 1 << 24
 pub const words_per_line = 8
 
-pub type Count = Int where 1 <= it <= max_window
+pub type Count = Int where 1 <= it <= max_count
 pub type CacheLines = Int where 1 <= it <= max_cache_lines
 pub type Latency = u16
 

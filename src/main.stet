@@ -6,7 +6,7 @@ import ./assembler
 import ./code
 import ./listings { Span }
 import ./machine { Latencies, Latency, Shape }
-import ./parts { BadRequest, Improvement, Part, Resource, are_allowed, names_each_part_once }
+import ./parts { BadRequest, Improvement, LatencyPart, SizePart, are_allowed, names_each_part_once }
 import ./pipeline { Run }
 import ./processor { Limits }
 import ./report
@@ -30,9 +30,9 @@ data AssembleOptions {
 
 data RunOptions {
   // try memory, multiply, cache or branch at this latency, in place of halving all four
-  faster: List<(Part, Latency)>,
+  faster: List<(LatencyPart, Latency)>,
   // try width, window, multipliers, memory-slots or cache-lines at this size, in place of halving
-  bigger: List<(Resource, Int)>,
+  bigger: List<(SizePart, Int)>,
 }
 
 Command is cli.Cli
@@ -66,12 +66,12 @@ fn RunOptions.improvements(self, base: Latencies, shape: Shape) -> List<Improvem
 
   // What's asked for is what's tried, and nothing is refused for any other reason.
   spec asked = @faster.map(((part, latency)) => Improvement.faster(part, latency))
-    + @bigger.map(((resource, size)) => Improvement.bigger(resource, size))
+    + @bigger.map(((part, size)) => Improvement.bigger(part, size))
   claim succeeds == (are_allowed(base, shape, asked) and names_each_part_once(asked))
   claim if succeeds and not asked.is_empty() { result == asked }
 
   requested = @faster.map(((part, latency)) => Improvement.faster(part, latency))
-    + @bigger.map(((resource, size)) => Improvement.bigger(resource, size))
+    + @bigger.map(((part, size)) => Improvement.bigger(part, size))
   if requested.is_empty() { return parts.halved(base) }
   parts.check_requests(base, shape, requested)
   requested
@@ -145,9 +145,9 @@ fn main() -> u8 {
     return match failure {
       BadProgram(e) => io.report(1, "holdup: {system.unquoted_line(e.message)}")
       WouldOverwriteSource(_) => usage_error("--out is the source file")
-      BadRequest(:repeated_part(part)) => usage_error("--faster names {part.name} twice")
+      BadRequest(:repeated(:latency(part))) => usage_error("--faster names {part.name} twice")
+      BadRequest(:repeated(:size(part))) => usage_error("--bigger names {part} twice")
       BadRequest(:slower(part)) => usage_error("--faster would make {part.name} slower")
-      BadRequest(:repeated_resource(part)) => usage_error("--bigger names {part} twice")
       BadRequest(:smaller(part)) => usage_error("--bigger would make {part} smaller")
       BadRequest(:too_big(part)) =>
         usage_error("--bigger would make {part} bigger than its limit of {part.limit}")

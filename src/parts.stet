@@ -1,30 +1,56 @@
 // Names the parts of the machine that can be improved, checks the improvements that a user asks
 // for, and chooses which to try together. gains.stet measures them.
-import ./machine { Latencies, Latency, Shape, max_cache_lines, max_window }
+import ./machine { Latencies, Latency, Shape, max_cache_lines, max_count }
 
-// The parts of the machine that can be made faster.
-pub type Part = memory | multiply | cache | branch
+// Each part has either a latency or a size.
+pub type Part = latency(LatencyPart) | size(SizePart)
+
+// The parts that can be made faster.
+pub type LatencyPart = memory | multiply | cache | branch
 
 // The parts that can be made bigger, with their options' names and limits.
-pub table Resource | label: Str     | limit: Int {
-  width            | "width"        | max_window
-  window           | "window"       | max_window
-  multipliers      | "multipliers"  | max_window
-  memory_slots     | "memory-slots" | max_window
+pub table SizePart | label: Str     | limit: Int {
+  width            | "width"        | max_count
+  window           | "window"       | max_count
+  multipliers      | "multipliers"  | max_count
+  memory_slots     | "memory-slots" | max_count
   cache_lines      | "cache-lines"  | max_cache_lines
 }
 
-pub Resource is Shown, FromText {
+pub SizePart is Shown, FromText {
   misfit = "has to be one of width, window, multipliers, memory-slots, cache-lines"
 
   fn text(self) -> Text { @label }
-  fn read(text: Str) -> Resource? { Resource.all.first_where(resource => resource.label == text) }
+  fn read(text: Str) -> SizePart? { SizePart.all.first_where(part => part.label == text) }
+}
+
+// Its name in an option or a report.
+pub fn Part.label(self) -> Str {
+  match self {
+    :latency(part) => part.name
+    :size(part) => part.label
+  }
 }
 
 // An improvement gives one part a new latency or a new size.
-pub type Improvement = faster(Part, Latency) | bigger(Resource, Int)
+pub type Improvement = faster(LatencyPart, Latency) | bigger(SizePart, Int)
 
-pub fn Part.latency(self, latencies: Latencies) -> Latency {
+pub fn Improvement.part(self) -> Part {
+  match self {
+    :faster(part, _) => :latency(part)
+    :bigger(part, _) => :size(part)
+  }
+}
+
+// The new latency or size.
+fn Improvement.amount(self) -> Int {
+  match self {
+    :faster(_, latency) => latency
+    :bigger(_, size) => size
+  }
+}
+
+pub fn LatencyPart.latency(self, latencies: Latencies) -> Latency {
   match self {
     :memory => latencies.memory
     :multiply => latencies.multiply
@@ -33,7 +59,7 @@ pub fn Part.latency(self, latencies: Latencies) -> Latency {
   }
 }
 
-pub fn Resource.size(self, shape: Shape) -> Int {
+pub fn SizePart.size(self, shape: Shape) -> Int {
   match self {
     :width => shape.width
     :window => shape.window
@@ -48,7 +74,7 @@ pub spec fn are_allowed(base: Latencies, shape: Shape, improvements: [Improvemen
   every one in improvements {
     match one {
       :faster(part, latency) => latency <= part.latency(base)
-      :bigger(resource, size) => resource.size(shape) <= size <= resource.limit
+      :bigger(part, size) => part.size(shape) <= size <= part.limit
     }
   }
 }
@@ -75,54 +101,47 @@ pub spec fn are_only_faster(base: Latencies, improvements: [Improvement]) -> Boo
 pub fn halved(base: Latencies) -> List<Improvement> {
   claim every shape: Shape { are_allowed(base, shape, result) }
   claim names_each_part_once(result)
-  claim every part: Part { result.has(:faster(part, part.latency(base) / 2)) }
+  claim every part: LatencyPart { result.has(:faster(part, part.latency(base) / 2)) }
 
-  Part.all.map(part => Improvement.faster(part, part.latency(base) / 2))
+  LatencyPart.all.map(part => Improvement.faster(part, part.latency(base) / 2))
 }
 
 // Each size is twice as big, or as big as its option allows.
 pub fn doubled(base: Shape) -> List<Improvement> {
   claim result.size == 5
-  claim every at, resource in Resource.all {
+  claim every at, part in SizePart.all {
     result[at] is :bigger(named, size)
-      and named == resource
-      and size == min(2 * resource.size(base), resource.limit)
+      and named == part
+      and size == min(2 * part.size(base), part.limit)
   }
 
-  Resource.all.map(resource => {
-    Improvement.bigger(resource, min(2 * resource.size(base), resource.limit))
+  SizePart.all.map(part => {
+    Improvement.bigger(part, min(2 * part.size(base), part.limit))
   })
 }
 
-pub type BadRequest =
-  | slower(Part)
-  | repeated_part(Part)
-  | smaller(Resource)
-  | too_big(Resource)
-  | repeated_resource(Resource)
+pub type BadRequest = slower(LatencyPart) | smaller(SizePart) | too_big(SizePart) | repeated(Part)
 
 pub fn check_requests(base: Latencies, shape: Shape, improvements: [Improvement]) fails BadRequest {
   claim succeeds == (are_allowed(base, shape, improvements) and names_each_part_once(improvements))
 
   for at, improvement in improvements {
-    earlier = improvements[..at]
     match improvement {
-      :faster(part, latency) => {
-        if latency > part.latency(base) { fail :slower(part) }
-        if asked_latency(part, earlier) is not none { fail :repeated_part(part) }
-      }
-      :bigger(resource, size) => {
-        if size < resource.size(shape) { fail :smaller(resource) }
-        if size > resource.limit { fail :too_big(resource) }
-        if asked_size(resource, earlier) is not none { fail :repeated_resource(resource) }
+      :faster(part, latency) => if latency > part.latency(base) { fail :slower(part) }
+      :bigger(part, size) => {
+        if size < part.size(shape) { fail :smaller(part) }
+        if size > part.limit { fail :too_big(part) }
       }
     }
+
+    named = improvement.part()
+    if asked_for(named, improvements[..at]) is not none { fail :repeated(named) }
   }
 }
 
 pub fn improved(base: Latencies, improvements: [Improvement]) -> Latencies {
   // A part that's named gets a latency that was asked for it, and any other is left alone.
-  claim every part: Part {
+  claim every part: LatencyPart {
     if improvements.any(one => one is :faster(named, _) and named == part) {
       improvements.has(:faster(part, part.latency(result)))
     } else {
@@ -131,55 +150,42 @@ pub fn improved(base: Latencies, improvements: [Improvement]) -> Latencies {
   }
 
   Latencies {
-    memory: asked_latency(:memory, improvements) else base.memory,
-    multiply: asked_latency(:multiply, improvements) else base.multiply,
-    cache: asked_latency(:cache, improvements) else base.cache,
-    branch: asked_latency(:branch, improvements) else base.branch,
+    memory: Latency(asked_for(:latency(:memory), improvements) else base.memory),
+    multiply: Latency(asked_for(:latency(:multiply), improvements) else base.multiply),
+    cache: Latency(asked_for(:latency(:cache), improvements) else base.cache),
+    branch: Latency(asked_for(:latency(:branch), improvements) else base.branch),
   }
 }
 
 pub fn enlarged(base: Shape, improvements: [Improvement]) -> Shape {
   // A part that's named gets a size that was asked for it, and any other is left alone.
-  claim every resource: Resource {
-    if improvements.any(one => one is :bigger(named, _) and named == resource) {
-      improvements.has(:bigger(resource, resource.size(result)))
+  claim every part: SizePart {
+    if improvements.any(one => one is :bigger(named, _) and named == part) {
+      improvements.has(:bigger(part, part.size(result)))
     } else {
-      resource.size(result) == resource.size(base)
+      part.size(result) == part.size(base)
     }
   }
 
   claim if improvements.all(one => one is :faster(_, _)) { result == base }
 
   Shape {
-    width: asked_size(:width, improvements) else base.width,
-    window: asked_size(:window, improvements) else base.window,
-    multipliers: asked_size(:multipliers, improvements) else base.multipliers,
-    memory_slots: asked_size(:memory_slots, improvements) else base.memory_slots,
-    cache_lines: asked_size(:cache_lines, improvements) else base.cache_lines,
+    width: asked_for(:size(:width), improvements) else base.width,
+    window: asked_for(:size(:window), improvements) else base.window,
+    multipliers: asked_for(:size(:multipliers), improvements) else base.multipliers,
+    memory_slots: asked_for(:size(:memory_slots), improvements) else base.memory_slots,
+    cache_lines: asked_for(:size(:cache_lines), improvements) else base.cache_lines,
   }
 }
 
-fn asked_latency(part: Part, improvements: [Improvement]) -> Latency? {
-  claim (result is none) == not improvements.any(one => one is :faster(named, _) and named == part)
-  claim if result is some(latency) { improvements.has(:faster(part, latency)) }
-
-  for one in improvements {
-    if one is :faster(named, latency) and named == part { return latency }
+// Returns the latency or the size that the improvements give this part, if they name it.
+fn asked_for(part: Part, improvements: [Improvement]) -> Int? {
+  claim (result is none) == not improvements.any(one => one.part() == part)
+  claim if result is some(amount) {
+    improvements.any(one => one.part() == part and one.amount() == amount)
   }
 
-  none
-}
-
-fn asked_size(resource: Resource, improvements: [Improvement]) -> Int? {
-  claim (result is none)
-    == not improvements.any(one => one is :bigger(named, _) and named == resource)
-  claim if result is some(size) { improvements.has(:bigger(resource, size)) }
-
-  for one in improvements {
-    if one is :bigger(named, size) and named == resource { return size }
-  }
-
-  none
+  improvements.first_where(one => one.part() == part)?.amount()
 }
 
 // Returns each improvement alone, then each pair, and then all of them if that's more than a pair.

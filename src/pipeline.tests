@@ -1,6 +1,7 @@
 import tasks
 import ./assembler { assemble }
 import ./clocked
+import ./machine { max_count }
 import ./sample_runs { Sample, small_memory, steps_of }
 
 test "a run, worked by hand" {
@@ -64,7 +65,7 @@ test "a run with another shape is what that machine records" (sample: Sample, pi
 test "the widest windows fill up, and their oldest instructions still count" {
   // The last add is just inside or just outside the window of the load that it needs.
   gap = each(max_window - 2, max_window - 1, max_window)
-  shape = Shape { width: each(7, max_window), window: each(max_window - 1, max_window) }
+  shape = Shape { width: each(7, max_count), window: each(max_window - 1, max_window) }
   source = "load r1, r0, 0\n" + "set r2, 1\n".repeat(gap) + "add r1, r1, 1\nhalt"
   check_against_clock(assemble(source), shape, Latencies { memory: 200 })
 }
@@ -98,8 +99,8 @@ test "a cache that's about as large as memory, or larger, agrees with a clocked 
 }
 
 test "many multipliers and memory slots agree with a clocked machine" {
-  units = each(17, 100, max_window - 1, max_window)
-  widest = Shape { width: max_window, window: max_window, cache_lines: 1 }
+  units = each(17, 100, max_count - 1, max_count)
+  widest = Shape { width: max_count, window: max_window, cache_lines: 1 }
   (shape, two_jobs) = each(
     (Shape { ..widest, multipliers: units }, "mul r1, r0, 3\nmul r1, r0, 5\n"),
     (Shape { ..widest, memory_slots: units }, "load r1, r0, 0\nload r1, r0, 8\n"),

@@ -159,7 +159,7 @@ fn gain_row(run: Run, gain: Gain) -> List<Text> {
   name = match gain.improvements[..] {
     [:faster(part, latency)] =>
       "{part.name}, from {part.latency(run.latencies)} to {latency} cycles"
-    [:bigger(resource, size)] => "{resource.label}, from {resource.size(run.shape)} to {size}"
+    [:bigger(part, size)] => "{part.label}, from {part.size(run.shape)} to {size}"
     else => joined_names(gain)
   }
 
@@ -181,7 +181,7 @@ fn pairs_section(heading: Str, pairs: [Pair]) -> Text {
 }
 
 fn pair_row(pair: Pair) -> List<Text> {
-  (first, second) = (name_of(pair.first), name_of(pair.second))
+  (first, second) = (pair.first.part().label(), pair.second.part().label())
   verdict = match pair.verdict {
     :slower => "slower"
     :no_help => "no help"
@@ -205,14 +205,7 @@ fn pair_row(pair: Pair) -> List<Text> {
   ])
 }
 
-fn name_of(improvement: Improvement) -> Str {
-  match improvement {
-    :faster(part, _) => part.name
-    :bigger(resource, _) => resource.label
-  }
-}
-
-fn joined_names(gain: Gain) -> Text { gain.improvements.map(name_of).join(" + ") }
+fn joined_names(gain: Gain) -> Text { gain.improvements.map(one => one.part().label()).join(" + ") }
 
 // Leaves out the causes that never came up.
 fn largest_first(tallies: [Tally]) -> List<(Cause, Tally)> {

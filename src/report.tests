@@ -91,7 +91,7 @@ test "a short run takes little memory, however big the parts that are tried" (
   cache_lines: CacheLines,
 ) {
   run = sample.run_first(20)
-  improvements = parts.halved(run.latencies) + parts.Resource.all.map(part => {
+  improvements = parts.halved(run.latencies) + parts.SizePart.all.map(part => {
     size = if part is :cache_lines { cache_lines } else { sizes[Int(part)] }
     Improvement.bigger(part, max(size, part.size(run.shape)))
   })
