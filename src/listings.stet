@@ -2,6 +2,7 @@
 // columns get their widths in advance, and each row is written as soon as it's made.
 import cli
 import io
+import ./footprint { Footprint }
 import ./graph { time_of }
 import ./machine { Cause }
 import ./pipeline { Run, Stage, instruction_of }
@@ -94,7 +95,8 @@ fn Span.footer(self, run: Run) -> Text {
 // Each row has an instruction, some numbers of cycles, and a remark.
 type Listing {
   addresses: [u32],
-  assembly: List<Text>,  // By address. It's empty for an instruction that never ran.
+  assembly: List<Text>,  // The text of each instruction that ran, in the program's order.
+  places: List<u32>,     // Where each address that ran is in `assembly`.
   number_width: Size,
   address_width: Size,
   assembly_width: Size,
@@ -102,19 +104,16 @@ type Listing {
 }
 
 fn Listing.new(run: Run) -> Listing {
-  var assembly: List<Text> = List.filled(run.program.size, "")
-  for address in run.addresses {
-    if assembly[address].is_empty() { assembly[address] = run.program[address].assembly() }
-  }
-
+  footprint = Footprint(run)
   widest = run.program.map(instruction => instruction.assembly().size).max() else 0
   Listing {
     addresses: run.addresses,
+    assembly: footprint.addresses.map(address => run.program[address].assembly()),
+    places: take footprint.places,
     number_width: "{run.addresses.size - 1}".size,
     address_width: max("{run.program.size - 1}".size, "address".size),
     assembly_width: max(widest, "instruction".size),
     cycle_width: max("{run.cycles}".size, "slack".size),
-    assembly,
   }
 }
 
@@ -124,7 +123,8 @@ fn Listing.header(self, titles: [Str], remark: Str) -> Text {
 
 fn Listing.row(self, number: Size, cycles: [Int], remark: Str) -> Text {
   address = @addresses[number]
-  @line("{number}", "{address}", @assembly[address], cycles.map(cycle => "{cycle}"), remark)
+  assembly = @assembly[@places[address]]
+  @line("{number}", "{address}", assembly, cycles.map(cycle => "{cycle}"), remark)
 }
 
 fn Listing.line(

@@ -1,4 +1,5 @@
 // Adds up a run's critical chain, waits and slack, by cause and by place in the program.
+import ./footprint { Footprint }
 import ./graph { kind_count, length_of }
 import ./machine { Cause }
 import ./pipeline { Run, Stage, instruction_of }
@@ -81,45 +82,23 @@ pub fn Profile.new(run: Run) -> Profile {
   }
 
   schedule = run.schedule()
-  var profile = Profile.blank(run)
+  var profile = Profile.with_empty_sites(run)
   profile.add_chain(run, schedule)
   profile.add_instructions(run, schedule)
   profile
 }
 
-fn Profile.blank(run: Run) -> Profile {
+fn Profile.with_empty_sites(run: Run) -> Profile {
   claim result.has_sites_for(run)
   claim result.chain.sum(tally => tally.cycles) == 0
   claim result.sites.sum(site => site.chain_cycles) == 0
   claim every site in result.sites { site.least_slack == Int.max_value() }
 
-  var has_run = List.filled(run.program.size, false)
-  for number, address in run.addresses {
-    invariant every ran in run.addresses[..number] { ran < has_run.size and has_run[ran] }
-
-    has_run[address] = true
+  footprint = Footprint(run)
+  Profile {
+    sites: footprint.addresses.map(address => Site { address }),
+    places: take footprint.places,
   }
-
-  var profile = Profile { places: List.filled(run.program.size, 0) }
-  profile.sites.reserve_exact(has_run.count(ran => ran))
-  for address in 0..run.program.size {
-    invariant every done in 0..address {
-      if has_run[done] {
-        profile.places[done] < profile.sites.size
-          and profile.sites[profile.places[done]].address == done
-      }
-    }
-
-    invariant every place, site in profile.sites {
-      site.address < address and profile.places[site.address] == place
-    }
-
-    if not has_run[address] { continue }
-    profile.places[address] = u32(profile.sites.size)
-    profile.sites.push(Site { address })
-  }
-
-  profile
 }
 
 // A link's cycles are charged to the instruction that it comes from. So the restart after a
