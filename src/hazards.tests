@@ -1,13 +1,12 @@
 import ./assembler { assemble }
 import ./code { Instruction, Op }
-import ./processor { Limits, execute }
+import ./processor { Limits, execute, find_extent }
 
 fn needs_of(source: Str, shape: Shape = Shape {}) -> List<Needs> {
   program = assemble(source)
   var hazards = Hazards(shape, program.size, 64), found = List<Needs>()
-  execute(program, Limits { memory_words: 64 }, step => {
-    found.push(hazards.admit(found.size, step))
-  })
+  extent = find_extent(program, Limits { memory_words: 64 })
+  execute(program, 64, extent.size, step => { found.push(hazards.admit(found.size, step)) })
 
   found
 }

@@ -8,7 +8,7 @@ import ./code { Instruction, is_valid_program }
 import ./graph { Event, Link, arrival, length_of, no_link, time_of }
 import ./hazards { Dependency, Hazards, Needs }
 import ./machine { Cause, Count, Latencies, Shape, max_window }
-import ./processor { Fault, Limits }
+import ./processor { Extent, Fault, Limits }
 import ./schedule { Schedule }
 
 // Each instruction adds one event to the graph for each of these, in this order.
@@ -27,16 +27,21 @@ pub type Run {
   pub readonly limits: Limits,
   pub readonly shape: Shape,
   pub readonly latencies: Latencies,
+  pub readonly extent: Extent,
   pub readonly printed: List<Int>,
   pub readonly addresses: List<u32>,  // Where each instruction that ran is in the program.
   pub readonly graph: List<Event>,
   pub readonly cycles: Int,  // This comes from the emulator's own timing, and not from the graph.
-  whole_size: Size,          // How many instructions run, counting those that are cut off.
 }
   claim is_valid_program(@program)
 
   // However few instructions are asked for, a program that runs away or faults has no run.
-  claim processor.check_halts(@program, @limits) returns size and size == @whole_size
+  claim processor.find_extent(@program, @limits) returns extent and extent == @extent
+
+  // Just the extent's instructions are recorded, and it's cut off unless the last is a halt.
+  claim @addresses.size == @extent.size > 0
+  claim @program.get(@addresses[@extent.size - 1]) is some(last)
+    and @extent.is_cut_off == (last.op is not :halt)
 
   // The emulator counts exactly as many cycles as the graph's longest chain has.
   claim @cycles == length_of(@graph, @latencies.costs())
@@ -52,14 +57,11 @@ pub fn Run.schedule(self) -> Schedule {
 // the memory that README.md allows for an instruction, so let go of this before asking for slacks.
 pub fn Run.take_printed(edit self) -> List<Int> { @printed.take() }
 
-// Whether the program goes on after the instructions that were recorded.
-pub fn Run.is_cut_off(self) -> Bool { @program[@addresses[@addresses.size - 1]].op is not :halt }
-
 pub spec fn Run.stops_as_asked(self) -> Bool {
   if @limits.first is some(first) {
-    @addresses.size == first or @addresses.size < first and not @is_cut_off()
+    @addresses.size == first or @addresses.size < first and not @extent.is_cut_off
   } else {
-    not @is_cut_off()
+    not @extent.is_cut_off
   }
 }
 
@@ -82,33 +84,35 @@ pub fn emulate(program: [Instruction], limits: Limits, shape: Shape, latencies: 
 
   // However few are asked for, a program that runs away or faults has no run to report.
   claim if succeeds {
-    processor.check_halts(program, Limits { ..limits, first: none }) returns _
+    processor.find_extent(program, Limits { ..limits, first: none }) returns _
   }
 
   // Recording a runaway could fill the computer's memory before it reached the limit.
-  whole_size = processor.check_halts(program, limits)
-  record(program, limits, whole_size, shape, latencies)
+  extent = processor.find_extent(program, limits)
+  record(program, limits, extent, shape, latencies)
 }
 
 // Records the same instructions on a machine of other sizes. The program is known to halt, so this
 // doesn't run the part that was cut off.
 pub fn Run.with_shape(self, shape: Shape) -> Run {
+  // A fresh emulation would finish too, and with the same graph.
+  claim if succeeds { emulate(@program, @limits, shape, @latencies) returns _ }
   claim if succeeds {
     emulate(@program, @limits, shape, @latencies) returns fresh and fresh.graph == result.graph
   }
 
-  record(@program, @limits, @whole_size, shape, @latencies)
+  record(@program, @limits, @extent, shape, @latencies)
 }
 
 fn record(
   program: [Instruction],
   limits: Limits,
-  whole_size: Size,
+  extent: Extent,
   shape: Shape,
   latencies: Latencies,
 ) -> Run {
   proved require is_valid_program(program)
-  proved require processor.check_halts(program, limits) returns checked and checked == whole_size
+  proved require processor.find_extent(program, limits) returns found and found == extent
   claim if succeeds { result.stops_as_asked() }
 
   // Dependencies are found for the machine that was asked for. proofs/hazards.stet has their rules.
@@ -119,13 +123,11 @@ fn record(
   var addresses = List<u32>(), printed = List<Int>()
 
   // A list that grows by doubling can hold its items twice, which README.md doesn't allow for.
-  size = min(whole_size, limits.first else whole_size)
-  pipeline.graph.reserve_exact(size * stage_count)
-  addresses.reserve_exact(size)
-  printed.reserve_exact(size)
+  pipeline.graph.reserve_exact(extent.size * stage_count)
+  addresses.reserve_exact(extent.size)
+  printed.reserve_exact(extent.size)
 
-  processor.execute(program, limits, step => {
-    invariant if limits.first is some(first) { addresses.size < first }
+  processor.execute(program, limits.memory_words, extent.size, step => {
     invariant hazards.fits(program.size, limits.memory_words) and hazards.precede(addresses.size)
 
     if pipeline.cycles > max_cycles { fail Fault.too_many_cycles }
@@ -139,9 +141,9 @@ fn record(
     limits,
     shape,
     latencies,
+    extent,
     printed,
     addresses,
-    whole_size,
     cycles: pipeline.cycles,
     graph: take pipeline.graph,
   }

@@ -1,6 +1,8 @@
 // Works out what a program computes. How long that takes is the pipeline's job.
 //
 // Registers and words of memory have 64 bits, and start at 0. Arithmetic wraps, as in hardware.
+part proofs/processor
+
 import cli
 import ./code { Instruction, register_count }
 
@@ -24,6 +26,10 @@ pub data Step {
   printed: Int? = none,
 }
 
+inline fn Step.next_address(self) -> u32 {
+  if @is_taken { u32(@instruction.number) } else { @address + 1 }
+}
+
 pub type Fault =
   | outside_memory(address: u32, word: Int)
   | ran_off_the_end
@@ -44,61 +50,83 @@ pub Fault is Shown {
   }
 }
 
-// Returns how many instructions the whole run has. Fails with the program's fault, if it has one,
-// even after the first instructions. However long that takes, it keeps nothing but the program's
-// own memory.
-pub fn check_halts(program: [Instruction], limits: Limits) -> Size {
-  execute(program, Limits { ..limits, first: none }, _ => {})
+// How many of a run's instructions are timed, and whether more follow them.
+pub data Extent { size: Size, is_cut_off: Bool }
+
+// Runs the whole program, untimed, to find its extent. Fails with the program's fault, if it has
+// one, even after the first instructions. However long that takes, it keeps nothing but the
+// program's own memory.
+pub fn find_extent(program: [Instruction], limits: Limits) -> Extent {
+  claim if succeeds { result.describes(program, limits) }
+
+  whole_size = execute(program, limits.memory_words, limits.max_instructions, _ => {})
+    else fail Fault.too_long(limits.max_instructions)
+  size = min(whole_size, limits.first else whole_size)
+  Extent { size, is_cut_off: size < whole_size }
 }
 
-// Calls `visit` for each instruction that runs, up to the halt or the end of `limits.first`, and
-// returns how many there were.
+// Calls `visit` for each instruction that runs, up to the halt or until there have been `count`.
+// Returns how many there were if the program halted.
 pub inline fn execute<E>(
   program: [Instruction],
-  limits: Limits,
+  memory_words: MemoryWords,
+  count: Size,
   visit: fn(Step) fails E,
-) -> ignorable Size {
-  var registers = [0; register_count], memory = List.filled(limits.memory_words, 0)
-  var address: u32 = 0
+) -> ignorable Size? {
+  var storage = Storage(memory_words), address: u32 = 0
+  for number in 0..count {
+    invariant state_before(program, memory_words, number) == State { storage, address }
+    invariant every earlier in 0..number { not halts_at(program, memory_words, earlier) }
 
-  for number in 0..limits.max_instructions {
-    instruction = program.get(address) else fail Fault.ran_off_the_end
-    a = registers[instruction.a]
-    b = registers[instruction.b]
-    operand = b +% Int(instruction.number)  // For arithmetic, one of these two is 0.
-
-    var value = 0, word: Size = 0, is_taken = false, printed: Int? = none
-    match instruction.op {
-      :halt => {}
-      :set => value = operand
-      :add => value = a +% operand
-      :subtract => value = a -% operand
-      :multiply => value = a *% operand
-      :bit_and => value = a & operand
-      :bit_or => value = a | operand
-      :bit_xor => value = a ^ operand
-      :shift_left => value = a <<% (operand & 63)
-      :shift_right => value = Int.wrap(u64.wrap(a) >> (operand & 63))
-      :load | :store => {
-        wanted = a +% Int(instruction.number)
-        if not 0 <= wanted < memory.size { fail Fault.outside_memory(address, wanted) }
-        word = wanted
-        if instruction.op is :load { value = memory[word] } else { memory[word] = b }
-      }
-      :branch_if_equal => is_taken = a == b
-      :branch_if_not_equal => is_taken = a != b
-      :branch_if_less => is_taken = a < b
-      :branch_if_not_less => is_taken = a >= b
-      :jump => is_taken = true
-      :print => printed = a
-    }
-
-    registers[instruction.d] = value
-    registers[0] = 0
-    visit(Step { address, instruction, word, is_taken, printed })
-    if instruction.op is :halt or limits.first == number + 1 { return number + 1 }
-    address = if is_taken { u32(instruction.number) } else { address + 1 }
+    step = storage.step(program, address)
+    visit(step)
+    if step.instruction.op is :halt { return number + 1 }
+    address = step.next_address()
   }
 
-  fail Fault.too_long(limits.max_instructions)
+  none
+}
+
+type Storage { registers: [Int; register_count], memory: List<Int> }
+
+fn Storage.new(memory_words: MemoryWords) -> Storage {
+  Storage { registers: [0; register_count], memory: List.filled(memory_words, 0) }
+}
+
+// Executes the instruction at this address.
+inline fn Storage.step(edit self, program: [Instruction], address: u32) -> Step {
+  instruction = program.get(address) else fail Fault.ran_off_the_end
+  a = @registers[instruction.a]
+  b = @registers[instruction.b]
+  operand = b +% Int(instruction.number)  // For arithmetic, one of these two is 0.
+
+  var value = 0, word: Size = 0, is_taken = false, printed: Int? = none
+  match instruction.op {
+    :halt => {}
+    :set => value = operand
+    :add => value = a +% operand
+    :subtract => value = a -% operand
+    :multiply => value = a *% operand
+    :bit_and => value = a & operand
+    :bit_or => value = a | operand
+    :bit_xor => value = a ^ operand
+    :shift_left => value = a <<% (operand & 63)
+    :shift_right => value = Int.wrap(u64.wrap(a) >> (operand & 63))
+    :load | :store => {
+      wanted = a +% Int(instruction.number)
+      if not 0 <= wanted < @memory.size { fail Fault.outside_memory(address, wanted) }
+      word = wanted
+      if instruction.op is :load { value = @memory[word] } else { @memory[word] = b }
+    }
+    :branch_if_equal => is_taken = a == b
+    :branch_if_not_equal => is_taken = a != b
+    :branch_if_less => is_taken = a < b
+    :branch_if_not_less => is_taken = a >= b
+    :jump => is_taken = true
+    :print => printed = a
+  }
+
+  @registers[instruction.d] = value
+  @registers[0] = 0
+  Step { address, instruction, word, is_taken, printed }
 }

@@ -6,7 +6,13 @@ const small = Limits { memory_words: 8, max_instructions: 100 }
 
 fn printed_by(source: Str) -> List<Int> {
   var printed = List<Int?>()
-  execute(assemble(source), small, step => printed.push(step.printed))
+  program = assemble(source)
+  execute(
+    program,
+    small.memory_words,
+    find_extent(program, small).size,
+    step => printed.push(step.printed),
+  )
   printed.filter_map(number => number)
 }
 
@@ -80,6 +86,14 @@ test "faults" {
 test "the limit counts the halt" {
   expect printed_by("print r0\n".repeat(99) + "halt").size == 99
   expect printed_by("print r0\n".repeat(100) + "halt") fails Fault.too_long(100)
+}
+
+test "the extent is the whole run, unless --first ends before the halt" {
+  program = assemble("print r0\nprint r0\nhalt\nprint r0")
+  expect find_extent(program, small) == Extent { size: 3, is_cut_off: false }
+  for (first, size, is_cut_off) in [(1, 1, true), (2, 2, true), (3, 3, false), (4, 3, false)] {
+    expect find_extent(program, Limits { ..small, first }) == Extent { size, is_cut_off }
+  }
 }
 
 test "each fault is explained" {

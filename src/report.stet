@@ -9,7 +9,7 @@ import ./verdicts { Pair }
 
 // Each command's output begins with this, so that nobody takes the start of a run for all of it.
 pub fn cut_off_line(run: Run) -> Text {
-  if not run.is_cut_off() { return "" }
+  if not run.extent.is_cut_off { return "" }
   "Cut off after {instruction_count(run)}.\n"
 }
 

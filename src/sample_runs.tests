@@ -83,7 +83,8 @@ pub fn Sample.run_first(self, first: Positive) -> Run {
 
 pub fn steps_of(program: [Instruction], limits: Limits = small_memory) -> List<Step> {
   var steps = List<Step>()
-  processor.execute(program, limits, step => steps.push(step))
+  processor.execute(program, limits.memory_words, limits.max_instructions, step => steps.push(step))
+  expect steps.last()?.instruction.op == :halt
   steps
 }
 
