@@ -1,5 +1,6 @@
 // Writes the reports on a whole run.
 import ./gains { Gain }
+import ./layout { percent, row, section, write_section }
 import ./machine { Cause }
 import ./parts { Improvement, are_allowed }
 import ./pipeline { Run }
@@ -213,54 +214,4 @@ fn largest_first(tallies: [Tally]) -> List<(Cause, Tally)> {
     .map(cause => (cause, tallies[cause.kind()]))
     .filter(((_, tally)) => tally.count > 0)
     .sorted_by(((_, tally)) => (-tally.cycles, -tally.count))
-}
-
-fn percent(part: Int, whole: Int) -> Text { "{(100.0 * F64(part) / F64(whole)).to_fixed(1)}%" }
-
-fn row(cells: [Str]) -> List<Text> { cells.map(cell => "{cell}") }
-
-type Align = left | right
-
-// The text of a section that has only a few rows, however long the run is.
-fn section<T>(
-  heading: Str,
-  columns: [(Str, Align)],
-  items: [T],
-  cells: fn(T) -> List<Text>,
-) -> Text {
-  var text = ""
-  write_section(heading, columns, items, cells, line => text.add(line))
-  text
-}
-
-// Writes a heading, and an indented table with a row for each item. There can be millions of rows,
-// so none is kept. Each is made once to be measured, and again to be written.
-fn write_section<T, E>(
-  heading: Str,
-  columns: [(Str, Align)],
-  items: [T],
-  cells: fn(T) -> List<Text>,
-  write: fn(Str) fails E,
-) {
-  titles = columns.map(((title, _)) => "{title}")
-  var widths = titles.map(title => title.size)
-  for item in items {
-    for at, cell in cells(item) { widths[at] = max(widths[at], cell.size) }
-  }
-
-  write("{heading}\n" + table_line(titles, columns, widths))
-  for item in items { write(table_line(cells(item), columns, widths)) }
-}
-
-fn table_line(cells: [Text], columns: [(Str, Align)], widths: [Int]) -> Text {
-  var line = ""
-  for at, cell in cells {
-    line.add("  ")
-    line.add(match columns[at].1 {
-      :left => cell.pad_end(widths[at])
-      :right => cell.pad_start(widths[at])
-    })
-  }
-
-  "{line.trim_end()}\n"
 }
