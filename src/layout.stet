@@ -1,4 +1,5 @@
 // Lays out the reports' tables.
+import io
 
 pub fn percent(part: Int, whole: Int) -> Text { "{(100.0 * F64(part) / F64(whole)).to_fixed(1)}%" }
 
@@ -6,26 +7,14 @@ pub fn row(cells: [Str]) -> List<Text> { cells.map(cell => "{cell}") }
 
 pub type Align = left | right
 
-// The text of a section that has only a few rows, however long the run is.
-pub fn section<T>(
-  heading: Str,
-  columns: [(Str, Align)],
-  items: [T],
-  cells: fn(T) -> List<Text>,
-) -> Text {
-  var text = ""
-  write_section(heading, columns, items, cells, line => text.add(line))
-  text
-}
-
 // Writes a heading, and an indented table with a row for each item. There can be millions of rows,
 // so none is kept. Each is made once to be measured, and again to be written.
-pub fn write_section<T, E>(
+pub fn write_section<T>(
   heading: Str,
   columns: [(Str, Align)],
   items: [T],
   cells: fn(T) -> List<Text>,
-  write: fn(Str) fails E,
+  write: fn([u8]) fails io.Error,
 ) {
   titles = columns.map(((title, _)) => "{title}")
   var widths = titles.map(title => title.size)

@@ -4,12 +4,15 @@ import io
 import system
 import ./assembler
 import ./code
+import ./forecast { Forecast }
+import ./gains_report
 import ./listings { Span }
 import ./machine { Latencies, Latency, Shape }
 import ./parts { BadRequest, Improvement, LatencyPart, SizePart, are_allowed, names_each_part_once }
 import ./pipeline { Run }
 import ./processor { Limits }
 import ./report
+import ./survey { Survey }
 
 // Runs a program on an invented processor, and explains what held it up.
 type Command =
@@ -106,18 +109,24 @@ fn perform(command: Command) {
       var run = emulate(file, latencies, shape, limits)
 
       // This may run the program again, and a run that faults shows its message alone.
-      savings = report.describe_gains(run, improvements) catch e { fail bad_program(file, "{e}") }
+      forecast = Forecast.measure(run, improvements) catch e { fail bad_program(file, "{e}") }
       io.with_stdout(write => {
         write(report.cut_off_line(run))
         report.write_printed(run.take_printed(), write)
+        report.write_length(run, write)
         report.write_profile(run, write)
-        write("\n" + savings)
+        write("\n")
+        gains_report.write_forecast(run, forecast, write)
       })
     }
     :survey(file, latencies, shape, limits) => {
       run = emulate(file, latencies, shape, limits)
-      findings = report.describe_survey(run) catch e { fail bad_program(file, "{e}") }
-      io.with_stdout(write => write(report.cut_off_line(run) + findings))
+      survey = Survey.measure(run) catch e { fail bad_program(file, "{e}") }
+      io.with_stdout(write => {
+        write(report.cut_off_line(run))
+        report.write_length(run, write)
+        gains_report.write_survey(run, survey, write)
+      })
     }
     :trace(file, span, latencies, shape, limits) => {
       var run = emulate(file, latencies, shape, limits)

@@ -1,13 +1,35 @@
 import tasks
 import ./assembler
 import ./code
+import ./forecast { Forecast }
+import ./gains_report
 import ./machine { CacheLines, Count, Latencies, Shape }
+import ./parts { Improvement }
 import ./processor { Limits }
 import ./sample_runs { Sample, small_memory }
+import ./survey { Survey }
 
 fn profile_text(run: Run) -> Text {
   var written = List<u8>()
+  write_length(run, bytes => written.extend(bytes))
   write_profile(run, bytes => written.extend(bytes))
+  written.utf8_lossy()
+}
+
+fn describe_gains(run: Run, improvements: [Improvement]) -> Text {
+  var written = List<u8>()
+  gains_report.write_forecast(
+    run,
+    Forecast.measure(run, improvements),
+    bytes => written.extend(bytes),
+  )
+  written.utf8_lossy()
+}
+
+fn describe_survey(run: Run) -> Text {
+  var written = List<u8>()
+  write_length(run, bytes => written.extend(bytes))
+  gains_report.write_survey(run, Survey.measure(run), bytes => written.extend(bytes))
   written.utf8_lossy()
 }
 

@@ -18,7 +18,8 @@ pub spec fn belongs_in_survey(run: Run, pair: Pair) -> Bool {
       | :second_uncovers_first
 }
 
-pub fn Survey.new(run: Run) -> Survey {
+// This runs the program again for each other set of sizes, so it can fault.
+pub fn Survey.measure(run: Run) -> Survey {
   // It has a measured gain for each candidate, and for nothing else.
   claim if succeeds {
     every gain in result.singles {

@@ -25,6 +25,6 @@ test "a loss comes last, after the parts that save nothing" {
   source = "mul r1, r0, 3\nload r2, r1, 0\nload r3, r0, 8\nload r3, r0, 0\nmul r3, r3, 3\nhalt"
   shape = Shape { multipliers: 2, cache_lines: 1 }
   run = pipeline.emulate(assemble(source), small_memory, shape, Latencies {})
-  last = Survey(run).singles[8]
+  last = Survey.measure(run).singles[8]
   expect last == Gain { improvements: [:bigger(:cache_lines, 2)], saved: -14 }
 }
