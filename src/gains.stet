@@ -19,7 +19,7 @@ pub spec fn Gain.is_measured(self, run: Run) -> Bool {
     @saved == run.cycles - length_of(run.graph, costs)
   } else {
     pipeline.emulate(run.program, run.limits, shape, run.latencies) returns bigger
-      and @saved == run.cycles - length_of(bigger.graph, costs)
+      and @saved == run.cycles - length_of(bigger.run.graph, costs)
   }
 }
 

@@ -12,7 +12,7 @@ const faster_multiply = Improvement.faster(:multiply, 70)
 
 // Returns what's saved by faster memory, by faster multiplication and by both.
 fn savings(source: Str) -> List<Int> {
-  run = emulate(assemble(source), small_memory, Shape {}, base)
+  run = emulate(assemble(source), small_memory, Shape {}, base).run
   predict(run, combinations([faster_memory, faster_multiply])).map(gain => gain.saved)
 }
 
@@ -26,7 +26,7 @@ test "stalls in a row add up" {
 
 test "stalls in a row overlap, if something else is nearly as slow" {
   source = "load r1, r0, 0\nmul r2, r1, 3\n" + "add r3, r3, 1\n".repeat(180) + "halt"
-  run = emulate(assemble(source), small_memory, Shape { window: 256 }, base)
+  run = emulate(assemble(source), small_memory, Shape { window: 256 }, base).run
   gains = predict(run, combinations([faster_memory, faster_multiply]))
   expect gains.map(gain => gain.saved) == [20, 20, 20]
 }
@@ -98,7 +98,7 @@ test "each machine is measured on the same first instructions" (
 
 test "a bigger window brings back a dependency that the smaller one hid" {
   source = "load r1, r0, 0\n" + "set r2, 1\n".repeat(8) + "mul r1, r1, 3\nhalt"
-  run = emulate(assemble(source), small_memory, Shape { window: 4 }, base)
+  run = emulate(assemble(source), small_memory, Shape { window: 4 }, base).run
 
   // The load ends in cycle 101, and the multiplication takes 100. The small window delays it by 3.
   expect run.cycles == 204

@@ -4,15 +4,12 @@ import io
 import system
 import ./assembler
 import ./code
-import ./forecast { Forecast }
-import ./gains_report
+import ./commands { Question }
 import ./listings { Span }
 import ./machine { Latencies, Latency, Shape }
 import ./parts { BadRequest, Improvement, LatencyPart, SizePart, are_allowed, names_each_part_once }
-import ./pipeline { Run }
-import ./processor { Limits }
-import ./report
-import ./survey { Survey }
+import ./pipeline { Recording }
+import ./processor { Fault, Limits }
 
 // Runs a program on an invented processor, and explains what held it up.
 type Command =
@@ -94,55 +91,34 @@ fn read_program(path: Path) -> List<u8> {
   bytes
 }
 
-fn emulate(file: cli.File, latencies: Latencies, shape: Shape, limits: Limits) -> Run {
+// The file's bytes are dropped as this returns, which leaves their memory for the answer.
+fn emulate(file: cli.File, latencies: Latencies, shape: Shape, limits: Limits) -> Recording {
   bytes = read_program(file.path())
   pipeline.emulate(code.decode(bytes), limits, shape, latencies) catch e {
     fail bad_program(file, "{e}")
   }
 }
 
+fn ask(question: Question, file: cli.File, latencies: Latencies, shape: Shape, limits: Limits) {
+  proved require question.is_allowed(latencies, shape)
+
+  io.with_stdout(write => {
+    commands.answer(question, emulate(file, latencies, shape, limits), write) catch Fault(fault) {
+      fail bad_program(file, "{fault}")
+    }
+  })
+}
+
 fn perform(command: Command) {
   match command {
     :assemble(source, options) => assemble(source, options.out)
-    :run(file, options, latencies, shape, limits) => {
-      improvements = options.improvements(latencies, shape)
-      var run = emulate(file, latencies, shape, limits)
-
-      // This may run the program again, and a run that faults shows its message alone.
-      forecast = Forecast.measure(run, improvements) catch e { fail bad_program(file, "{e}") }
-      io.with_stdout(write => {
-        write(report.cut_off_line(run))
-        report.write_printed(run.take_printed(), write)
-        report.write_length(run, write)
-        report.write_profile(run, write)
-        write("\n")
-        gains_report.write_forecast(run, forecast, write)
-      })
-    }
-    :survey(file, latencies, shape, limits) => {
-      run = emulate(file, latencies, shape, limits)
-      survey = Survey.measure(run) catch e { fail bad_program(file, "{e}") }
-      io.with_stdout(write => {
-        write(report.cut_off_line(run))
-        report.write_length(run, write)
-        gains_report.write_survey(run, survey, write)
-      })
-    }
-    :trace(file, span, latencies, shape, limits) => {
-      var run = emulate(file, latencies, shape, limits)
-      _ = run.take_printed()  // A trace doesn't show these, and its slacks need the room.
-      io.with_stdout(write => {
-        write(report.cut_off_line(run))
-        listings.trace(run, span, write)
-      })
-    }
-    :chain(file, span, latencies, shape, limits) => {
-      run = emulate(file, latencies, shape, limits)
-      io.with_stdout(write => {
-        write(report.cut_off_line(run))
-        listings.chain(run, span, write)
-      })
-    }
+    :run(file, options, latencies, shape, limits) =>
+      ask(:run(options.improvements(latencies, shape)), file, latencies, shape, limits)
+    :survey(file, latencies, shape, limits) => ask(:survey, file, latencies, shape, limits)
+    :trace(file, span, latencies, shape, limits) =>
+      ask(:trace(span), file, latencies, shape, limits)
+    :chain(file, span, latencies, shape, limits) =>
+      ask(:chain(span), file, latencies, shape, limits)
   }
 }
 

@@ -28,7 +28,6 @@ pub type Run {
   pub readonly shape: Shape,
   pub readonly latencies: Latencies,
   pub readonly extent: Extent,
-  pub readonly printed: List<Int>,
   pub readonly addresses: List<u32>,  // Where each instruction that ran is in the program.
   pub readonly graph: List<Event>,
   pub readonly cycles: Int,  // This comes from the emulator's own timing, and not from the graph.
@@ -53,10 +52,6 @@ pub fn Run.schedule(self) -> Schedule {
   Schedule(@graph, @latencies.costs())
 }
 
-// Removes what the program printed, and returns it. The graph, its times and its slacks take all
-// the memory that README.md allows for an instruction, so let go of this before asking for slacks.
-pub fn Run.take_printed(edit self) -> List<Int> { @printed.take() }
-
 pub spec fn Run.stops_as_asked(self) -> Bool {
   if @limits.first is some(first) {
     @addresses.size == first or @addresses.size < first and not @extent.is_cut_off
@@ -65,22 +60,31 @@ pub spec fn Run.stops_as_asked(self) -> Bool {
   }
 }
 
-pub fn emulate(program: [Instruction], limits: Limits, shape: Shape, latencies: Latencies) -> Run {
+// A run, and the numbers that its timed instructions printed. Those are kept beside it, so that
+// they can be dropped while the run is still in use.
+pub data Recording { run: Run, printed: List<Int> }
+
+pub fn emulate(
+  program: [Instruction],
+  limits: Limits,
+  shape: Shape,
+  latencies: Latencies,
+) -> Recording {
   proved require is_valid_program(program)
   claim if succeeds {
-    result.program == program
-      and result.limits == limits
-      and result.shape == shape
-      and result.latencies == latencies
+    result.run.program == program
+      and result.run.limits == limits
+      and result.run.shape == shape
+      and result.run.latencies == latencies
   }
 
   // Whatever the program does, it halts within the limit or gets a fault.
   claim never panics
   claim terminates
-  claim if succeeds { 0 < result.addresses.size <= limits.max_instructions }
+  claim if succeeds { 0 < result.run.addresses.size <= limits.max_instructions }
 
   // No more than the first instructions are recorded, and fewer only if they end with the halt.
-  claim if succeeds { result.stops_as_asked() }
+  claim if succeeds { result.run.stops_as_asked() }
 
   // However few are asked for, a program that runs away or faults has no run to report.
   claim if succeeds {
@@ -98,10 +102,11 @@ pub fn Run.with_shape(self, shape: Shape) -> Run {
   // A fresh emulation would finish too, and with the same graph.
   claim if succeeds { emulate(@program, @limits, shape, @latencies) returns _ }
   claim if succeeds {
-    emulate(@program, @limits, shape, @latencies) returns fresh and fresh.graph == result.graph
+    emulate(@program, @limits, shape, @latencies) returns fresh and fresh.run.graph == result.graph
   }
 
-  record(@program, @limits, @extent, shape, @latencies)
+  recording = record(@program, @limits, @extent, shape, @latencies)
+  take recording.run
 }
 
 fn record(
@@ -110,10 +115,10 @@ fn record(
   extent: Extent,
   shape: Shape,
   latencies: Latencies,
-) -> Run {
+) -> Recording {
   proved require is_valid_program(program)
   proved require processor.find_extent(program, limits) returns found and found == extent
-  claim if succeeds { result.stops_as_asked() }
+  claim if succeeds { result.run.stops_as_asked() }
 
   // Dependencies are found for the machine that was asked for. proofs/hazards.stet has their rules.
   claim before Hazards.new(modeled, _, words) { modeled == shape and words == limits.memory_words }
@@ -136,17 +141,18 @@ fn record(
     if step.printed is some(number) { printed.push(number) }
   })
 
-  Run {
+  run = Run {
     program,
     limits,
     shape,
     latencies,
     extent,
-    printed,
     addresses,
     cycles: pipeline.cycles,
     graph: take pipeline.graph,
   }
+
+  Recording { run, printed }
 }
 
 type Pipeline {

@@ -6,7 +6,7 @@ import ./sample_runs { Sample, small_memory, steps_of }
 
 test "a run, worked by hand" {
   program = assemble("load r1, r0, 0\nmul r2, r1, 7\nmul r3, r0, 7\nbeq r0, r0, end\nend: halt")
-  run = emulate(program, small_memory, Shape { width: 2 }, Latencies {})
+  run = emulate(program, small_memory, Shape { width: 2 }, Latencies {}).run
   expect graph.earliest_times(run.graph, Latencies {}.costs()).chunks(3).list() == [
     [0, 1, 105],    // The load misses.
     [0, 105, 115],  // This waits for the load,
@@ -23,7 +23,7 @@ fn check_against_clock(
   latencies: Latencies,
   limits: Limits = small_memory,
 ) {
-  run = emulate(program, limits, shape, latencies)
+  run = emulate(program, limits, shape, latencies).run
   expected = clocked.event_times(steps_of(program, limits), shape, latencies)
   expect graph.earliest_times(run.graph, latencies.costs()) == expected
   expect run.cycles == expected.max()
@@ -34,7 +34,8 @@ test "every event happens in the same cycle as on a clocked machine" (sample: Sa
 }
 
 test "a program's graph is the same at any latencies" (sample: Sample, other: Latencies) {
-  expect emulate(sample.program(), small_memory, sample.shape(), other).graph == sample.run().graph
+  expect emulate(sample.program(), small_memory, sample.shape(), other).run.graph
+    == sample.run().graph
 }
 
 test "the first instructions are timed as if a clocked machine had no others" (
@@ -43,22 +44,23 @@ test "the first instructions are timed as if a clocked machine had no others" (
 ) {
   first = sample.cut_at(pick)
   steps = copy steps_of(sample.program())[..first]
-  run = sample.run_first(first)
+  Recording { run, printed } = sample.recording(first)
   expected = clocked.event_times(steps, sample.shape(), sample.latencies())
   expect graph.earliest_times(run.graph, sample.latencies().costs()) == expected
   expect run.cycles == expected.max()
   expect run.addresses == steps.map(step => step.address)
-  expect run.printed == steps.filter_map(step => step.printed)
+  expect printed == steps.filter_map(step => step.printed)
 }
 
 test "the first instructions end with their latest completion, which needn't be the last one's" {
   program = assemble("load r1, r0, 0\nset r2, 1\nmul r1, r1, 3\nhalt")
-  expect emulate(program, Limits { ..small_memory, first: 2 }, Shape {}, Latencies {}).cycles == 105
+  run = emulate(program, Limits { ..small_memory, first: 2 }, Shape {}, Latencies {}).run
+  expect run.cycles == 105
 }
 
 test "a run with another shape is what that machine records" (sample: Sample, pick: u16) {
   limits = Limits { ..small_memory, first: sample.cut_at(pick) }
-  run = emulate(sample.program(), limits, Shape {}, sample.latencies())
+  run = emulate(sample.program(), limits, Shape {}, sample.latencies()).run
   expect run.with_shape(sample.shape()) == sample.run_first(sample.cut_at(pick))
 }
 
@@ -112,7 +114,8 @@ test "many multipliers and memory slots agree with a clocked machine" {
 
 test "the slowest latencies don't overflow" {
   slowest = Latencies { memory: 65535, cache: 65535, multiply: 65535, branch: 65535 }
-  run = emulate(assemble("load r1, r0, 0\nmul r1, r1, r1\nhalt"), small_memory, Shape {}, slowest)
+  program = assemble("load r1, r0, 0\nmul r1, r1, r1\nhalt")
+  run = emulate(program, small_memory, Shape {}, slowest).run
   expect run.cycles == 1 + 3 * 65535
 }
 

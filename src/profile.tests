@@ -6,7 +6,7 @@ test "a loop, worked by hand" {
   // The first branch is mispredicted, so the second multiplication only starts in cycle 17. The
   // last branch is mispredicted too, but the third multiplication hides that.
   source = "set r1, 3\nagain: mul r2, r2, 3\nsub r1, r1, 1\nbne r1, r0, again\nhalt"
-  run = pipeline.emulate(assemble(source), small_memory, Shape {}, Latencies {})
+  run = pipeline.emulate(assemble(source), small_memory, Shape {}, Latencies {}).run
   profile = Profile(run)
   expect run.cycles == 37
   expect profile.chain[Cause.multiply.kind()] == Tally { count: 2, cycles: 20 }
@@ -36,7 +36,7 @@ fn waits_of(schedule: Schedule, numbers: [Size]) -> List<Wait> {
 }
 
 test "each total is the sum of its own rows, at any latencies" (sample: Sample, speeds: Latencies) {
-  run = pipeline.emulate(sample.program(), small_memory, sample.shape(), speeds)
+  run = pipeline.emulate(sample.program(), small_memory, sample.shape(), speeds).run
   profile = Profile(run)
   schedule = run.schedule()
   slacks = slack.slacks(schedule)

@@ -6,9 +6,8 @@ import ./pipeline { Run }
 import ./profile { Profile, Site, Tally }
 
 // Each command's output begins with this, so that nobody takes the start of a run for all of it.
-pub fn cut_off_line(run: Run) -> Text {
-  if not run.extent.is_cut_off { return "" }
-  "Cut off after {instruction_count(run)}.\n"
+pub fn write_cut_off(run: Run, write: fn([u8]) fails io.Error) {
+  if run.extent.is_cut_off { write("Cut off after {instruction_count(run)}.\n") }
 }
 
 // Each number that the program printed has a line.

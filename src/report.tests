@@ -1,53 +1,32 @@
 import tasks
 import ./assembler
 import ./code
-import ./forecast { Forecast }
-import ./gains_report
+import ./commands { Question, answer, answer_text }
 import ./machine { CacheLines, Count, Latencies, Shape }
+import ./listings { Span }
 import ./parts { Improvement }
+import ./pipeline { Recording }
 import ./processor { Limits }
 import ./sample_runs { Sample, small_memory }
-import ./survey { Survey }
+import ./survey
 
-fn profile_text(run: Run) -> Text {
-  var written = List<u8>()
-  write_length(run, bytes => written.extend(bytes))
-  write_profile(run, bytes => written.extend(bytes))
-  written.utf8_lossy()
+fn explain(recording: Recording) {
+  run = recording.run
+  text = answer_text(:run(parts.halved(run.latencies)), recording)
+  expect text.contains("The critical chain has {run.cycles.with_commas()} cycles")
+  expect text.cut_text("\nWhat faster parts").1 is some(savings) and not savings.contains("-")
 }
 
-fn describe_gains(run: Run, improvements: [Improvement]) -> Text {
-  var written = List<u8>()
-  gains_report.write_forecast(
-    run,
-    Forecast.measure(run, improvements),
-    bytes => written.extend(bytes),
-  )
-  written.utf8_lossy()
-}
-
-fn describe_survey(run: Run) -> Text {
-  var written = List<u8>()
-  write_length(run, bytes => written.extend(bytes))
-  gains_report.write_survey(run, Survey.measure(run), bytes => written.extend(bytes))
-  written.utf8_lossy()
-}
-
-fn explain(run: Run) {
-  expect profile_text(run).contains("The critical chain has {run.cycles.with_commas()} cycles")
-  expect not describe_gains(run, parts.halved(run.latencies)).contains("-")
-}
-
-test "any run can be reported" (sample: Sample) { explain(sample.run()) }
+test "any run can be reported" (sample: Sample) { explain(sample.recording()) }
 
 test "the pairs that are shown as trifles are those that save under a hundredth" (sample: Sample) {
   // Slow memory makes the run long, so that the other parts' gains fall on both sides of the line.
   latencies = Latencies { ..sample.latencies(), memory: u16(50 * sample.speeds[0]) }
-  run = pipeline.emulate(sample.program(), small_memory, sample.shape(), latencies)
-  rows = describe_gains(run, parts.halved(latencies)).lines().last_items(6).map(line => "{line}")
-  for line in rows {
+  recording = pipeline.emulate(sample.program(), small_memory, sample.shape(), latencies)
+  text = answer_text(:run(parts.halved(latencies)), recording)
+  for line in text.lines().last_items(6) {
     both = line.words().get(5)?.replace(",", "").to_int() else panic("a pair's row has its gain")
-    expect line.ends_with("  too little to matter") == (0 < 100 * both < run.cycles)
+    expect line.ends_with("  too little to matter") == (0 < 100 * both < recording.run.cycles)
     expect line.ends_with("  no help") == (both == 0)
   }
 }
@@ -65,13 +44,13 @@ fn number_in(cell: Str) -> Int {
 }
 
 // Returns how many pairs the survey listed.
-fn expect_survey_to_match_run(run: Run) -> Int {
-  full = describe_gains(run, survey.candidates(run))
-  surveyed = describe_survey(run)
+fn expect_survey_to_match_run(recording: Recording) -> Int {
+  full = answer_text(:run(survey.candidates(recording.run)), recording)
+  surveyed = answer_text(:survey, recording)
   expect table_rows(surveyed, 1)
-    == table_rows(full, 0)[..9].sorted_by(cells => -number_in(cells[2]))
+    == table_rows(full, 4)[..9].sorted_by(cells => -number_in(cells[2]))
 
-  pairs = table_rows(full, 1)
+  pairs = table_rows(full, 5)
   better = pairs.filter(cells => {
     cells[4] is "HELP ONLY TOGETHER" | "better together" or cells[4].contains(" helps only after ")
   })
@@ -83,7 +62,7 @@ fn expect_survey_to_match_run(run: Run) -> Int {
 }
 
 test "a survey has run's rows for the nine, and for the better pairs, sorted" (sample: Sample) {
-  _ = expect_survey_to_match_run(sample.run())
+  _ = expect_survey_to_match_run(sample.recording())
 }
 
 const tour: [u8] = embed "golden/tour.s"
@@ -91,17 +70,16 @@ const tour: [u8] = embed "golden/tour.s"
 test "a survey with several better pairs agrees with run" {
   shape = Shape { window: 8, memory_slots: 1 }
   program = assembler.assemble(tour.utf8_lossy())
-  run = pipeline.emulate(program, small_memory, shape, Latencies { memory: 20 })
-  expect expect_survey_to_match_run(run) > 2
+  recording = pipeline.emulate(program, small_memory, shape, Latencies { memory: 20 })
+  expect expect_survey_to_match_run(recording) > 2
 }
 
 test "many sizes take little memory, since only one of their graphs is kept at a time" {
   // These 20,002 instructions make a graph of half a megabyte, and there are 15 or 16 more shapes.
   program = assembler.assemble("set r1, 10000\nagain: sub r1, r1, 1\nbne r1, r0, again\nhalt")
-  is_survey = each(true, false)
+  question = each(Question.survey, Question.run(parts.doubled(Shape {})))
   text = tasks.isolated(limits: tasks.Limits { memory: 3 << 20 }, () => {
-    run = pipeline.emulate(program, small_memory, Shape {}, Latencies {})
-    if is_survey { describe_survey(run) } else { describe_gains(run, parts.doubled(run.shape)) }
+    answer_text(question, pipeline.emulate(program, small_memory, Shape {}, Latencies {}))
   })
 
   expect text.contains("  cache-lines, from 512 to 1024  ")
@@ -112,17 +90,18 @@ test "a short run takes little memory, however big the parts that are tried" (
   sizes: [Count; 4],
   cache_lines: CacheLines,
 ) {
-  run = sample.run_first(20)
+  recording = sample.recording(first: 20)
+  run = recording.run
   improvements = parts.halved(run.latencies) + parts.SizePart.all.map(part => {
     size = if part is :cache_lines { cache_lines } else { sizes[Int(part)] }
     Improvement.bigger(part, max(size, part.size(run.shape)))
   })
 
   text = tasks.isolated(limits: tasks.Limits { memory: 1 << 20 }, () => {
-    describe_gains(run, improvements)
+    answer_text(:run(improvements), recording)
   })
 
-  expect text.starts_with("What better parts would save.")
+  expect text.contains("\nWhat better parts would save.")
 }
 
 test "the first instructions take little memory, however much of the program comes after them" {
@@ -130,13 +109,15 @@ test "the first instructions take little memory, however much of the program com
   source = "mul r2, r2, 3\n".repeat(55_000)
     + "set r1, 100000\nagain: sub r1, r1, 1\nbne r1, r0, again\nhalt"
   program = assembler.assemble(source)
-  is_survey = each(true, false)
+  limits = Limits { ..small_memory, first: 5000 }
+  question = each(Question.survey, Question.run(parts.halved(Latencies {})))
   text = tasks.isolated(limits: tasks.Limits { memory: 5 << 20 }, () => {
-    run = pipeline.emulate(program, Limits { ..small_memory, first: 5000 }, Shape {}, Latencies {})
-    if is_survey { describe_survey(run) } else { profile_text(run) }
+    answer_text(question, pipeline.emulate(program, limits, Shape {}, Latencies {}))
   })
 
-  expect text.starts_with("5,000 instructions took 50,001 cycles")
+  expect text.starts_with(
+    "Cut off after 5,000 instructions.\n5,000 instructions took 50,001 cycles"
+  )
 }
 
 // README.md's allowance, with a fixed amount that only has to cover this work and not a process.
@@ -144,27 +125,31 @@ fn allowance(timed: Int, written: Int, words: Int, lines: Int) -> Int {
   200_000 + 76 * timed + 200 * written + 16 * words + 16 * lines
 }
 
-test "a report fits in the allowance, whichever of the four counts is large" {
-  // The lengths are just past those at which a list would double.
-  (body, passes) = each((1, 1), (1, 7300), (4100, 1))
+test "each command fits in the allowance, whichever of the four counts is large" {
+  // The lengths are just past those at which a list would double. In the last loop, half of the
+  // instructions may print, and a command goes over if it keeps those numbers too long.
+  (body, passes) = each((1, 1), (1, 7300), (4100, 1), (2, 16_400))
   line = each("mul r12, r12, -2000000000", "print r1")
   (words, lines) = each((0, 1), (100_000, 12_500))
-  is_survey = each(true, false)
+  question = each(
+    Question.run(parts.halved(Latencies {})),
+    Question.survey,
+    Question.trace(Span {}),
+    Question.chain(Span {}),
+  )
+
   program = assembler.assemble(
     "set r1, 1\nshl r1, r1, 63\nset r9, {passes}\nagain:\n{"{line}\n".repeat(body)}"
       + "sub r9, r9, 1\nbne r9, r0, again\nhalt"
   )
 
-  largest_cache = if is_survey { 2 * lines } else { lines }
+  largest_cache = if question is :survey { 2 * lines } else { lines }
   memory = allowance((body + 2) * passes + 4, program.size, words, largest_cache)
   size = tasks.isolated(limits: tasks.Limits { memory }, () => {
     shape = Shape { cache_lines: lines }
-    var run = pipeline.emulate(program, Limits { memory_words: words }, shape, Latencies {})
-    if is_survey { return describe_survey(run).size }
-
+    recording = pipeline.emulate(program, Limits { memory_words: words }, shape, Latencies {})
     var written = 0
-    write_printed(run.take_printed(), bytes => { written += bytes.size })
-    write_profile(run, bytes => { written += bytes.size })
+    answer(question, recording, bytes => { written += bytes.size })
     written
   })
 
@@ -179,9 +164,10 @@ test "each printed number gets its line, in order, however many there are" {
 }
 
 test "the shortest run can be reported" {
-  run = pipeline.emulate([code.Instruction { op: :halt }], Limits {}, Shape {}, Latencies {})
-  expect profile_text(run).starts_with("1 instruction took 2 cycles, in a graph of 3 events.\n")
-  expect profile_text(run).contains("\nNo instruction had to wait.\n")
+  recording = pipeline.emulate([code.Instruction { op: :halt }], Limits {}, Shape {}, Latencies {})
+  text = answer_text(:run(parts.halved(Latencies {})), recording)
+  expect text.starts_with("1 instruction took 2 cycles, in a graph of 3 events.\n")
+  expect text.contains("\nNo instruction had to wait.\n")
 }
 
 test "a program with a changed byte is refused or reported" (sample: Sample, at: u16, byte: u8) {

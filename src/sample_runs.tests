@@ -2,7 +2,7 @@
 import ./assembler { assemble }
 import ./code { Instruction, Op }
 import ./machine { Latencies, Shape }
-import ./pipeline { Run }
+import ./pipeline { Recording, Run }
 import ./processor { Limits, Positive, Step }
 
 pub const small_memory = Limits { memory_words: 64 }
@@ -70,16 +70,16 @@ pub fn Sample.latencies(self) -> Latencies {
   Latencies { memory: u16(memory), cache: u16(cache), multiply: u16(multiply), branch: u16(branch) }
 }
 
-pub fn Sample.run(self) -> Run {
-  pipeline.emulate(@program(), small_memory, @shape(), @latencies())
+pub fn Sample.recording(self, first: Positive? = none) -> Recording {
+  pipeline.emulate(@program(), Limits { ..small_memory, first }, @shape(), @latencies())
 }
+
+pub fn Sample.run(self) -> Run { @recording().run }
 
 // A number of instructions from one to all that the sample runs, chosen by `pick`.
 pub fn Sample.cut_at(self, pick: u16) -> Positive { Int(pick) % steps_of(@program()).size + 1 }
 
-pub fn Sample.run_first(self, first: Positive) -> Run {
-  pipeline.emulate(@program(), Limits { ..small_memory, first }, @shape(), @latencies())
-}
+pub fn Sample.run_first(self, first: Positive) -> Run { @recording(first).run }
 
 pub fn steps_of(program: [Instruction], limits: Limits = small_memory) -> List<Step> {
   var steps = List<Step>()

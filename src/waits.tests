@@ -6,7 +6,7 @@ import ./sample_runs { Sample, small_memory, steps_of }
 // Returns the last instruction's waits before its fetch and its execution. A halt is added after
 // it.
 fn last_waits(source: Str, shape: Shape = Shape {}) -> (Wait?, Wait?) {
-  run = pipeline.emulate(assemble("{source}\nhalt"), small_memory, shape, Latencies {})
+  run = pipeline.emulate(assemble("{source}\nhalt"), small_memory, shape, Latencies {}).run
   schedule = run.schedule()
   number = run.addresses.size - 2
   (before_fetch(schedule, number), before_execution(schedule, number))

@@ -6,7 +6,7 @@ proof fn measured_on_its_own_graph(run: Run, shape: Shape, events: [Event], gain
   require enlarged(run.shape, gain.improvements) == shape
     and shape != run.shape
     and pipeline.emulate(run.program, run.limits, shape, run.latencies) returns fresh
-    and fresh.graph == events
+    and fresh.run.graph == events
   require gain.saved
     == run.cycles - length_of(events, improved(run.latencies, gain.improvements).costs())
   claim gain.is_measured(run)
