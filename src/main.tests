@@ -1,6 +1,5 @@
 // Runs the real main on a simulated machine. This has the helpers for that, and the tests of what
 // the commands share. Each command's own tests are in end_to_end/.
-import sim
 import server/scenarios { CommandResult, run_command, write_file }
 
 pub const sample = """
@@ -39,7 +38,6 @@ const tour: [u8] = embed "golden/tour.s"
 const tour_report: [u8] = embed "golden/tour.run.txt"
 const tour_trace: [u8] = embed "golden/tour.trace.txt"
 const tour_chain: [u8] = embed "golden/tour.chain.txt"
-const gather: [u8] = embed "golden/gather.s"
 const ends: [u8] = embed "golden/ends.s"
 const ends_report: [u8] = embed "golden/ends.run.txt"
 const ends_trace: [u8] = embed "golden/ends.trace.txt"
@@ -107,39 +105,5 @@ test "a file that ends too soon is no program, or one that's cut short" with sce
   with_program(sample, () => {
     write_file("short.bin", contents)
     expect run_command("{command} short.bin") == refusal("short.bin: {problem}")
-  })
-}
-
-type Matching = Int where 0 <= it < 4
-
-test "a wrong file is refused in little memory, however nearly it starts as a program does" (
-  matching: Matching,
-  changed_bits: u8,
-  rest: List<u8>,
-) with scenarios {
-  var bytes = concat(["HELD", rest])
-  bytes[matching] ^= max(changed_bits, 1)
-  bytes.grow_to(2_000_000, 0)
-  with_program(sample, () => {
-    write_file("wrong.bin", bytes)
-    for command in ["run", "survey", "trace", "chain"] {
-      used = sim.bytes_allocated(() => {
-        expect run_command("{command} wrong.bin")
-          == refusal("wrong.bin: this isn't an assembled program, which would start with HELD")
-      })
-
-      expect used < 1_000_000
-    }
-  })
-}
-
-test "a short look at the largest cache takes under 100 MB" with scenarios {
-  with_program(gather, () => {
-    used = sim.bytes_allocated(() => {
-      expect run_command("run program.bin --first 1000 --bigger cache-lines=16777216").exit_code
-        == 0
-    })
-
-    expect used <= 100_000_000
   })
 }

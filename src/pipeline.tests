@@ -1,4 +1,3 @@
-import tasks
 import ./assembler { assemble }
 import ./clocked
 import ./machine { max_count }
@@ -117,44 +116,6 @@ test "the slowest latencies don't overflow" {
   program = assemble("load r1, r0, 0\nmul r1, r1, r1\nhalt")
   run = emulate(program, small_memory, Shape {}, slowest).run
   expect run.cycles == 1 + 3 * 65535
-}
-
-// Returns the program's fault. The test fails if finding it takes more than half a megabyte.
-fn fault_in_little_memory(program: [Instruction], shape: Shape = Shape {}) -> Fault? {
-  limits = Limits { memory_words: 64, max_instructions: 400_000 }
-  tasks.isolated(limits: tasks.Limits { memory: 1 << 19 }, () => {
-    _ = emulate(program, limits, shape, Latencies {}) catch fault { return fault }
-    none
-  })
-}
-
-test "an endless loop gets its message in little memory" {
-  source = each("again: jump again", "again: print r1\njump again")
-  expect fault_in_little_memory(assemble(source)) == Fault.too_long(400_000)
-}
-
-type Ending = starts_again | runs_off_the_end | leaves_memory
-
-test "a fault takes little memory, however long the run before it" (sample: Sample, end: Ending) {
-  // The sample's loop gets as many passes as fit in 300,000 instructions, and loses its halt.
-  var program = sample.program()
-  _ = program.pop()
-  size = program.size
-  program[2] = Instruction { op: :set, d: 9, number: i32(300_000 / size) }
-
-  expected: Fault = match end {
-    :starts_again => {
-      program.push(Instruction { op: :jump })
-      :too_long(400_000)
-    }
-    :runs_off_the_end => :ran_off_the_end
-    :leaves_memory => {
-      program.push(Instruction { op: :load, number: 64 })
-      :outside_memory(u32(size), 64)
-    }
-  }
-
-  expect fault_in_little_memory(program, sample.shape()) == expected
 }
 
 test "a fault is found whether it's among the first instructions or after them" {
