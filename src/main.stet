@@ -99,26 +99,30 @@ fn emulate(file: cli.File, latencies: Latencies, shape: Shape, limits: Limits) -
   }
 }
 
-fn ask(question: Question, file: cli.File, latencies: Latencies, shape: Shape, limits: Limits) {
+fn ask(
+  question: Question,
+  file: cli.File,
+  latencies: Latencies,
+  shape: Shape,
+  limits: Limits,
+  write: fn([u8]) fails io.Error,
+) {
   proved require question.is_allowed(latencies, shape)
 
-  io.with_stdout(write => {
-    commands.answer(question, emulate(file, latencies, shape, limits), write) catch Fault(fault) {
-      fail bad_program(file, "{fault}")
-    }
-  })
+  recording = emulate(file, latencies, shape, limits)
+  commands.answer(question, recording, write) catch Fault(e) { fail bad_program(file, "{e}") }
 }
 
-fn perform(command: Command) {
+fn perform(command: Command, write: fn([u8]) fails io.Error) {
   match command {
     :assemble(source, options) => assemble(source, options.out)
     :run(file, options, latencies, shape, limits) =>
-      ask(:run(options.improvements(latencies, shape)), file, latencies, shape, limits)
-    :survey(file, latencies, shape, limits) => ask(:survey, file, latencies, shape, limits)
+      ask(:run(options.improvements(latencies, shape)), file, latencies, shape, limits, write)
+    :survey(file, latencies, shape, limits) => ask(:survey, file, latencies, shape, limits, write)
     :trace(file, span, latencies, shape, limits) =>
-      ask(:trace(span), file, latencies, shape, limits)
+      ask(:trace(span), file, latencies, shape, limits, write)
     :chain(file, span, latencies, shape, limits) =>
-      ask(:chain(span), file, latencies, shape, limits)
+      ask(:chain(span), file, latencies, shape, limits, write)
   }
 }
 
@@ -126,7 +130,7 @@ fn usage_error(message: LogLine) -> u8 { cli.report(cli.invalid("holdup", messag
 
 fn main() -> u8 {
   command = cli.read<Command>("holdup") catch e { return cli.report(e) }
-  perform(command) catch failure {
+  io.with_stdout(write => perform(command, write)) catch failure {
     return match failure {
       BadProgram(e) => io.report(1, "holdup: {system.unquoted_line(e.message)}")
       WouldOverwriteSource(_) => usage_error("--out is the source file")
