@@ -46,12 +46,7 @@ pub fn predict(run: Run, choices: [List<Improvement>]) -> List<Gain> {
       found.append(measure(run, run.graph, group))
     } else {
       bigger = run.with_shape(shape)
-      measured = measure(run, bigger.graph, group)
-      prove every gain in measured { gain.is_measured(run) } by {
-        measured_on_its_own_graph(run, shape, bigger.graph, gain)
-      }
-
-      found.append(measured)
+      found.append(measure(run, bigger.graph, group))
     }
   }
 

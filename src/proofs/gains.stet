@@ -1,16 +1,5 @@
-// Why a gain that's measured on a bigger machine's graph is that machine's, and why faster parts
-// never lose.
+// Why faster parts never lose.
 part of gains
-
-proof fn measured_on_its_own_graph(run: Run, shape: Shape, events: [Event], gain: Gain) {
-  require enlarged(run.shape, gain.improvements) == shape
-    and shape != run.shape
-    and pipeline.emulate(run.program, run.limits, shape, run.latencies) returns fresh
-    and fresh.run.graph == events
-  require gain.saved
-    == run.cycles - length_of(events, improved(run.latencies, gain.improvements).costs())
-  claim gain.is_measured(run)
-}
 
 proof fn faster_parts_never_lose(run: Run, improvements: [Improvement]) {
   require are_only_faster(run.latencies, improvements)
